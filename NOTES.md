@@ -1,0 +1,16 @@
+# Notes
+
+## Open questions about the spec
+- **Does a side "still fit" if the panel has to shrink there?** We say no, since shrinking is the last resort: the panel leaves its previous side for one where it's whole. If it has to shrink on every side, it stays until another side would show more than twice as much of it. Staying for longer would squeeze a long menu down to a sliver.
+- **What if no permitted side has room?** `place` fails and says why each side lost. A caller who would rather cover the anchor than show nothing calls `place_or_cover`.
+- **What if the arrow can't both point at the anchor and stay off the corners,** as for a tiny anchor in the corner of the screen? The arrow is left out. The panel doesn't change sides to keep it.
+- **Which wins for a submenu, its previous side or its parent's direction?** Its previous side, since the spec promises that without exception.
+- **Are coordinates fractional?** No. They're 32-bit whole numbers in a unit that the caller chooses, so that "wholly inside" is exact.
+
+## Rules that must always hold
+1. If any permitted side has room, my panel is wholly inside the visible area, on a permitted side, and doesn't cover its anchor.
+2. My panel is shrunk only if it fits whole on no permitted side, and never below the smallest size that I allow.
+3. My panel keeps its previous side while that side still fits, and on that side it moves no further than its anchor does.
+4. My submenu opens in its parent's direction if it fits there, unless that would break rule 3.
+5. The arrow points at the anchor and stays off the rounded corners.
+6. I'm told why each other side lost, and the reason is true.

@@ -1,0 +1,2 @@
+# popover
+Positions tooltips, dropdowns and cascading submenus beside their anchors. SPEC.md describes it.
