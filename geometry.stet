@@ -1,0 +1,47 @@
+// Rectangles and their sides. x grows to the right and y grows downward.
+
+// Positions are 32-bit, as in window systems, which keeps every sum and area exact in an Int.
+const min_coordinate = -0x8000_0000
+const max_coordinate = 0x7fff_ffff
+
+pub type Coordinate = Int where min_coordinate <= it <= max_coordinate
+pub type Length = Int where 0 <= it <= max_coordinate
+
+pub data Extent { width: Length, height: Length }
+
+// Edges lie between pixels, so two rectangles that share an edge don't overlap. A rectangle may be
+// empty, as the one for a mouse pointer or a text caret is.
+pub data Rect { left: Coordinate, top: Coordinate, right: Coordinate, bottom: Coordinate }
+  where left <= right and top <= bottom, "a rectangle can't have a negative width or height"
+
+// Makes a rectangle from its top left corner and its size.
+export fn Rect.at(x: Coordinate, y: Coordinate, width: Length, height: Length) -> Rect {
+  require x + width <= max_coordinate and y + height <= max_coordinate,
+    "a rectangle's edges have to fit in 32 bits"
+
+  Rect { left: x, top: y, right: x + width, bottom: y + height }
+}
+
+export fn Rect.width(self) -> Int { @right - @left }
+export fn Rect.height(self) -> Int { @bottom - @top }
+
+// Returns the area that no clip hides, or none if the clips have no point in common.
+export fn visible_area(clips: [Rect]) -> Rect? {
+  var area = Rect {
+    left: min_coordinate,
+    top: min_coordinate,
+    right: max_coordinate,
+    bottom: max_coordinate,
+  }
+
+  for clip in clips { area = try area.intersection(clip) }
+  area
+}
+
+fn Rect.intersection(self, other: Rect) -> Rect? {
+  left = max(@left, other.left)
+  top = max(@top, other.top)
+  right = min(@right, other.right)
+  bottom = min(@bottom, other.bottom)
+  if left <= right and top <= bottom { Rect { left, top, right, bottom } } else { none }
+}
