@@ -7,6 +7,8 @@ const max_coordinate = 0x7fff_ffff
 pub type Coordinate = Int where min_coordinate <= it <= max_coordinate
 pub type Length = Int where 0 <= it <= max_coordinate
 
+pub type Side = top | right | bottom | left
+
 pub data Extent { width: Length, height: Length }
 
 // Edges lie between pixels, so two rectangles that share an edge don't overlap. A rectangle may be
@@ -44,4 +46,30 @@ fn Rect.intersection(self, other: Rect) -> Rect? {
   right = min(@right, other.right)
   bottom = min(@bottom, other.bottom)
   if left <= right and top <= bottom { Rect { left, top, right, bottom } } else { none }
+}
+
+// Returns the part of this area that's on one side of the anchor, and at least `distance` from it.
+pub fn Rect.beside(self, anchor: Rect, side: Side, distance: Int) -> Rect? {
+  var left: Int = @left, top: Int = @top, right: Int = @right, bottom: Int = @bottom
+  match side {
+    :top => bottom = min(bottom, anchor.top - distance)
+    :right => left = max(left, anchor.right + distance)
+    :bottom => top = max(top, anchor.bottom + distance)
+    :left => right = min(right, anchor.left - distance)
+  }
+
+  if left <= right and top <= bottom { Rect { left, top, right, bottom } } else { none }
+}
+
+pub fn Rect.can_hold(self, size: Extent) -> Bool {
+  size.width <= @width() and size.height <= @height()
+}
+
+// Returns the rectangle inside this area whose top left corner is nearest to (x, y).
+pub fn Rect.slide_in(self, x: Int, y: Int, size: Extent) -> Rect {
+  require @can_hold(size)
+
+  left = x.clamp(@left, @right - size.width)
+  top = y.clamp(@top, @bottom - size.height)
+  Rect.at(left, top, size.width, size.height)
 }

@@ -2,9 +2,50 @@
 
 pub module
 
+import ./choice
 import ./geometry
+import ./layout
 
 pub type Coordinate = geometry.Coordinate
 pub type Length = geometry.Length
 pub type Extent = geometry.Extent
 pub type Rect = geometry.Rect
+pub type Side = geometry.Side
+
+// How a panel lines up with its anchor, if it doesn't have to slide. `start` lines up their left
+// edges when the panel is above or below the anchor, and otherwise their top edges.
+pub type Align = start | center | end
+
+pub data Request {
+  anchor: Rect,
+  // The size that the panel would like to have.
+  size: Extent,
+  // The regions that clip the panel, such as the screen and each scrolling box around it.
+  clips: List<Rect>,
+  // The sides of the anchor that the panel may be on, most preferred first.
+  sides: List<Side> = [:bottom, :top, :right, :left],
+  align: Align = :center,
+  // The space to leave clear between the anchor and the panel.
+  gap: Length = 0,
+}
+
+pub data Placement {
+  rect: Rect,
+  // The side of the anchor that the panel is on.
+  side: Side,
+}
+
+// No permitted side has room for the panel.
+pub data NoRoom {}
+
+NoRoom is Shown {
+  fn text(self) -> Text { "there's no room for the panel" }
+}
+
+// Places the panel inside the visible area, and clear of its anchor.
+export fn place(request: Request) -> Placement fails NoRoom {
+  visible = geometry.visible_area(request.clips) else fail NoRoom {}
+  winner = choice.winner(request, visible) else fail NoRoom {}
+  rect = layout.position(request, winner.side, winner.size, winner.room)
+  Placement { rect, side: winner.side }
+}

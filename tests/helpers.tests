@@ -1,0 +1,10 @@
+import popover { Extent, Rect, Request }
+
+// A panel of 200 by 100 on a screen of 800 by 600, for an anchor of 80 by 20 at (x, y).
+pub fn menu_at(x: Int, y: Int) -> Request {
+  Request {
+    anchor: Rect.at(x, y, 80, 20),
+    size: Extent { width: 200, height: 100 },
+    clips: [Rect.at(0, 0, 800, 600)],
+  }
+}
