@@ -7,11 +7,23 @@ import ./popover { Request }
 pub data Candidate { side: Side, room: Rect, size: Extent }
 
 pub fn winner(request: Request, visible: Rect) -> Candidate? {
-  request.sides.filter_map(side => candidate(request, visible, side)).first()
+  candidates = request.sides.filter_map(side => candidate(request, visible, side))
+
+  // No side can help a panel that's larger than the visible area, so that isn't held against any.
+  full_size = visible.limit(request.size)
+  if candidates.first_where(each => each.size == full_size) is some(full) { return full }
+  try candidates.max_by(each => each.size.area())
 }
 
 fn candidate(request: Request, visible: Rect, side: Side) -> Candidate? {
   room = try visible.beside(request.anchor, side, request.gap)
-  if not room.can_hold(request.size) { return none }
-  Candidate { side, room, size: request.size }
+  Candidate { side, room, size: try size_in(request, room) }
+}
+
+// Returns the size that the panel would have in this area, or none if that's too small for it.
+fn size_in(request: Request, area: Rect) -> Extent? {
+  size = area.limit(request.size)
+  is_wide_enough = size.width >= min(request.min_size.width, request.size.width)
+  is_tall_enough = size.height >= min(request.min_size.height, request.size.height)
+  if is_wide_enough and is_tall_enough { size } else { none }
 }

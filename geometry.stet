@@ -11,6 +11,8 @@ pub type Side = top | right | bottom | left
 
 pub data Extent { width: Length, height: Length }
 
+pub fn Extent.area(self) -> Int { @width * @height }
+
 // Edges lie between pixels, so two rectangles that share an edge don't overlap. A rectangle may be
 // empty, as the one for a mouse pointer or a text caret is.
 pub data Rect { left: Coordinate, top: Coordinate, right: Coordinate, bottom: Coordinate }
@@ -63,6 +65,11 @@ pub fn Rect.beside(self, anchor: Rect, side: Side, distance: Int) -> Rect? {
 
 pub fn Rect.can_hold(self, size: Extent) -> Bool {
   size.width <= @width() and size.height <= @height()
+}
+
+// Returns as much of `size` as this area can hold.
+pub fn Rect.limit(self, size: Extent) -> Extent {
+  Extent { width: min(size.width, @width()), height: min(size.height, @height()) }
 }
 
 // Returns the rectangle inside this area whose top left corner is nearest to (x, y).

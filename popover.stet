@@ -27,15 +27,19 @@ pub data Request {
   align: Align = :center,
   // The space to leave clear between the anchor and the panel.
   gap: Length = 0,
+  // The smallest that the panel may be shrunk to. Set it to `size` for one that mustn't shrink.
+  min_size: Extent = Extent { width: 1, height: 1 },
 }
 
 pub data Placement {
   rect: Rect,
   // The side of the anchor that the panel is on.
   side: Side,
+  // Whether `rect` is smaller than the size that was asked for, so its contents need to scroll.
+  is_shrunk: Bool,
 }
 
-// No permitted side has room for the panel.
+// No permitted side has room for the panel, even at its smallest.
 pub data NoRoom {}
 
 NoRoom is Shown {
@@ -47,5 +51,5 @@ export fn place(request: Request) -> Placement fails NoRoom {
   visible = geometry.visible_area(request.clips) else fail NoRoom {}
   winner = choice.winner(request, visible) else fail NoRoom {}
   rect = layout.position(request, winner.side, winner.size, winner.room)
-  Placement { rect, side: winner.side }
+  Placement { rect, side: winner.side, is_shrunk: winner.size != request.size }
 }

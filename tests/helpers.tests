@@ -8,3 +8,8 @@ pub fn menu_at(x: Int, y: Int) -> Request {
     clips: [Rect.at(0, 0, 800, 600)],
   }
 }
+
+// A list of 200 by 500 on the same screen, which only opens below or above its anchor.
+pub fn long_list_at(y: Int) -> Request {
+  Request { ..menu_at(300, y), size: Extent { width: 200, height: 500 }, sides: [:bottom, :top] }
+}

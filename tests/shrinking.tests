@@ -1,0 +1,50 @@
+import popover { Extent, NoRoom, Rect, Request, place }
+import ./helpers { long_list_at, menu_at }
+
+test "a panel takes its last choice of side before it shrinks" {
+  placement = place(Request { ..long_list_at(81), sides: [:bottom, :top, :left] })
+  expect placement.side == :left and not placement.is_shrunk
+}
+
+test "a panel that has to shrink goes where most of it shows" {
+  expect place(long_list_at(81)).rect == Rect.at(240, 101, 200, 499)
+  expect place(long_list_at(291)).rect == Rect.at(240, 0, 200, 291)
+  expect place(long_list_at(291)).is_shrunk
+}
+
+test "a tie goes to the preferred side" {
+  expect place(long_list_at(290)).side == :bottom
+  expect place(Request { ..long_list_at(290), sides: [:top, :bottom] }).side == :top
+}
+
+test "a panel that's wider than the screen keeps its height if it can" {
+  placement = place(Request { ..menu_at(300, 490), size: Extent { width: 900, height: 100 } })
+  expect placement.rect == Rect.at(0, 390, 800, 100) and placement.is_shrunk
+}
+
+test "a panel never shrinks below its smallest size" {
+  list = long_list_at(290)
+  expect place(Request { ..list, min_size: Extent { width: 0, height: 290 } }).rect.height() == 290
+  expect place(Request { ..list, min_size: Extent { width: 0, height: 291 } }) fails NoRoom { .. }
+}
+
+test "a side that's too narrow loses, even if it would show more" {
+  request = Request {
+    ..long_list_at(290),
+    anchor: Rect.at(190, 290, 600, 20),
+    sides: [:left, :bottom],
+  }
+
+  expect place(request).side == :left
+  expect place(Request { ..request, min_size: Extent { width: 191, height: 0 } }).side == :bottom
+}
+
+test "a smallest size that's larger than the panel doesn't make it grow" {
+  request = Request { ..menu_at(300, 300), min_size: Extent { width: 900, height: 900 } }
+  expect place(request).rect == Rect.at(240, 320, 200, 100)
+}
+
+test "a panel that hasn't been measured yet can be placed" {
+  placement = place(Request { ..menu_at(300, 300), size: Extent { width: 0, height: 0 } })
+  expect placement.rect == Rect.at(340, 320, 0, 0) and not placement.is_shrunk
+}
