@@ -7,12 +7,26 @@ import ./popover { Request }
 pub data Candidate { side: Side, room: Rect, size: Extent }
 
 pub fn winner(request: Request, visible: Rect) -> Candidate? {
-  candidates = request.sides.filter_map(side => candidate(request, visible, side))
+  candidates = sides_to_try(request).filter_map(side => candidate(request, visible, side))
 
   // No side can help a panel that's larger than the visible area, so that isn't held against any.
   full_size = visible.limit(request.size)
   if candidates.first_where(each => each.size == full_size) is some(full) { return full }
-  try candidates.max_by(each => each.size.area())
+  try candidates.max_by(each => shrunk_score(request, each))
+}
+
+// Returns the permitted sides, starting with the one that wins a tie. A side may be repeated.
+fn sides_to_try(request: Request) -> List<Side> {
+  var sides = List<Side>()
+  if request.previous?.side is some(side) and request.sides.has(side) { sides.push(side) }
+  sides + request.sides
+}
+
+// The previous side counts double. Without that head start, a panel would flicker between two sides
+// that have about the same room. If that side always won, the panel could dwindle to a sliver.
+fn shrunk_score(request: Request, candidate: Candidate) -> Int {
+  area = candidate.size.area()
+  if request.previous?.side == candidate.side { 2 * area } else { area }
 }
 
 fn candidate(request: Request, visible: Rect, side: Side) -> Candidate? {

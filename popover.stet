@@ -29,6 +29,8 @@ pub data Request {
   gap: Length = 0,
   // The smallest that the panel may be shrunk to. Set it to `size` for one that mustn't shrink.
   min_size: Extent = Extent { width: 1, height: 1 },
+  // Where this panel was last placed, if it's already open. It keeps that side while it can.
+  previous: Placement? = none,
 }
 
 pub data Placement {
