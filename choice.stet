@@ -19,6 +19,7 @@ pub fn winner(request: Request, visible: Rect) -> Candidate? {
 fn sides_to_try(request: Request) -> List<Side> {
   var sides = List<Side>()
   if request.previous?.side is some(side) and request.sides.has(side) { sides.push(side) }
+  if request.parent?.side is some(side) and request.sides.has(side) { sides.push(side) }
   sides + request.sides
 }
 

@@ -31,6 +31,14 @@ pub data Request {
   min_size: Extent = Extent { width: 1, height: 1 },
   // Where this panel was last placed, if it's already open. It keeps that side while it can.
   previous: Placement? = none,
+  // For a submenu, where its parent menu is. It carries on in the same direction while it can.
+  parent: Placement? = none,
+}
+
+// Makes the request for a submenu that opens level with a row of its parent. It prefers the right,
+// unless the parent opened to the left.
+export fn Request.submenu(parent: Placement, row: Rect, size: Extent, clips: [Rect]) -> Request {
+  Request { anchor: row, size, clips, sides: [:right, :left], align: :start, parent }
 }
 
 pub data Placement {

@@ -1,0 +1,40 @@
+import popover { Extent, Placement, Rect, Request, Side, place }
+import ./helpers { menu_at }
+
+// A submenu of the second row of its parent.
+fn submenu_of(parent: Placement) -> Request {
+  row = Rect.at(parent.rect.left, parent.rect.top + 20, parent.rect.width(), 20)
+  Request.submenu(parent, row, Extent { width: 200, height: 100 }, [Rect.at(0, 0, 800, 600)])
+}
+
+fn opened_on(side: Side) -> Placement { place(Request { ..menu_at(420, 300), sides: [side] }) }
+
+test "a dropdown's submenu opens to the right, level with its row" {
+  expect place(submenu_of(opened_on(:bottom))).rect == Rect.at(560, 340, 200, 100)
+}
+
+test "a cascade turns around only at the edges of the screen" {
+  var menu = place(menu_at(460, 0)), lefts = List<Int>()
+  for _ in 0..6 {
+    menu = place(submenu_of(menu))
+    lefts.push(menu.rect.left)
+  }
+
+  expect lefts == [600, 400, 200, 0, 200, 400]
+}
+
+test "a submenu doesn't follow its parent to a side that isn't permitted" {
+  expect place(Request { ..submenu_of(opened_on(:left)), sides: [:right] }).side == :right
+}
+
+test "an open submenu keeps its side when its parent turns around" {
+  request = submenu_of(opened_on(:left))
+  previous = place(Request { ..request, sides: [:right] })
+  expect place(request).side == :left
+  expect place(Request { ..request, previous }).side == :right
+}
+
+test "a submenu that's taller than the screen still follows its parent" {
+  request = Request { ..submenu_of(opened_on(:left)), size: Extent { width: 200, height: 900 } }
+  expect place(request).rect == Rect.at(20, 0, 200, 600)
+}
