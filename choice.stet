@@ -1,16 +1,16 @@
-// Decides which side of the anchor a panel goes on.
+// Decides which side of the anchor a panel goes on, and says why the others lost.
 
 import ./geometry { Extent, Rect, Side }
-import ./popover { Request }
+import ./popover { Reason, Rejection, Request }
 
 // A permitted side that has room, and the size that the panel would have there.
 pub data Candidate { side: Side, room: Rect, size: Extent }
 
-pub fn winner(request: Request, visible: Rect) -> Candidate? {
+pub fn winner(request: Request, visible: Rect?) -> Candidate? {
   candidates = sides_to_try(request).filter_map(side => candidate(request, visible, side))
 
   // No side can help a panel that's larger than the visible area, so that isn't held against any.
-  full_size = visible.limit(request.size)
+  full_size = (try visible).limit(request.size)
   if candidates.first_where(each => each.size == full_size) is some(full) { return full }
   try candidates.max_by(each => shrunk_score(request, each))
 }
@@ -30,9 +30,13 @@ fn shrunk_score(request: Request, candidate: Candidate) -> Int {
   if request.previous?.side == candidate.side { 2 * area } else { area }
 }
 
-fn candidate(request: Request, visible: Rect, side: Side) -> Candidate? {
-  room = try visible.beside(request.anchor, side, request.gap)
+fn candidate(request: Request, visible: Rect?, side: Side) -> Candidate? {
+  room = try room_on(request, visible, side)
   Candidate { side, room, size: try size_in(request, room) }
+}
+
+fn room_on(request: Request, visible: Rect?, side: Side) -> Rect? {
+  (try visible).beside(request.anchor, side, request.gap)
 }
 
 // Returns the size that the panel would have in this area, or none if that's too small for it.
@@ -41,4 +45,29 @@ fn size_in(request: Request, area: Rect) -> Extent? {
   is_wide_enough = size.width >= min(request.min_size.width, request.size.width)
   is_tall_enough = size.height >= min(request.min_size.height, request.size.height)
   if is_wide_enough and is_tall_enough { size } else { none }
+}
+
+// Says why each side but the winner's lost.
+pub fn rejections(request: Request, visible: Rect?, winner: Candidate?) -> List<Rejection> {
+  Side.all.filter(side => winner?.side != side).map(side => Rejection {
+    side,
+    reason: reason(request, visible, side, winner),
+    room: room_on(request, visible, side),
+  })
+}
+
+fn reason(request: Request, visible: Rect?, side: Side, winner: Candidate?) -> Reason {
+  if not request.sides.has(side) { return :not_permitted }
+  loser = candidate(request, visible, side) else return :no_room
+  best = winner else panic("a permitted side has room, so there's a winner")
+
+  if is_smaller(loser.size, best.size) { return :less_room }
+  if request.previous?.side == best.side { return :kept_previous }
+  if request.parent?.side == best.side { return :followed_parent }
+  :less_preferred
+}
+
+// Areas alone would miss the difference between two panels that have no width, or no height.
+fn is_smaller(a: Extent, b: Extent) -> Bool {
+  a.area() < b.area() or (a != b and a.width <= b.width and a.height <= b.height)
 }

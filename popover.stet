@@ -2,7 +2,7 @@
 
 pub module
 
-import ./choice
+import ./choice { Candidate }
 import ./geometry
 import ./layout
 
@@ -47,19 +47,64 @@ pub data Placement {
   side: Side,
   // Whether `rect` is smaller than the size that was asked for, so its contents need to scroll.
   is_shrunk: Bool,
+  // Why the other three sides lost, clockwise from the top.
+  rejections: List<Rejection>,
+}
+
+pub data Rejection {
+  side: Side,
+  reason: Reason,
+  // The part of the visible area that the panel could have used on that side, if there's any.
+  room: Rect?,
+}
+
+// Why a side lost. If several reasons apply, the first is given.
+pub type Reason =
+  // It isn't one of the request's sides.
+  | not_permitted
+  // It can't hold the panel even at its smallest.
+  | no_room
+  // The panel would be smaller there.
+  | less_room
+  // The panel stayed on its previous side.
+  | kept_previous
+  // The panel followed its parent.
+  | followed_parent
+  // The winner comes before it in the request's sides.
+  | less_preferred
+
+table explanation(reason: Reason) -> Str {
+  :not_permitted   => "not permitted"
+  :no_room         => "no room"
+  :less_room       => "the panel would be smaller"
+  :kept_previous   => "the panel kept its previous side"
+  :followed_parent => "the panel followed its parent"
+  :less_preferred  => "another side is preferred"
+}
+
+Rejection is Shown {
+  fn text(self) -> Text { "{@side.name}: {explanation(@reason)}" }
 }
 
 // No permitted side has room for the panel, even at its smallest.
-pub data NoRoom {}
+pub data NoRoom {
+  // Why each of the four sides lost, clockwise from the top.
+  rejections: List<Rejection>,
+}
 
 NoRoom is Shown {
-  fn text(self) -> Text { "there's no room for the panel" }
+  fn text(self) -> Text {
+    "can't place the panel ({@rejections.map(each => each.text()).join(", ")})"
+  }
 }
 
 // Places the panel inside the visible area, and clear of its anchor.
 export fn place(request: Request) -> Placement fails NoRoom {
-  visible = geometry.visible_area(request.clips) else fail NoRoom {}
-  winner = choice.winner(request, visible) else fail NoRoom {}
-  rect = layout.position(request, winner.side, winner.size, winner.room)
-  Placement { rect, side: winner.side, is_shrunk: winner.size != request.size }
+  visible = geometry.visible_area(request.clips)
+  winner = choice.winner(request, visible)
+  rejections = choice.rejections(request, visible, winner)
+  some(Candidate { side, room, size }) = winner else fail NoRoom { rejections }
+
+  rect = layout.position(request, side, size, room)
+  Placement { rect, side, is_shrunk: size != request.size, rejections }
 }
