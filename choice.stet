@@ -1,6 +1,7 @@
 // Decides which side of the anchor a panel goes on, and says why the others lost.
 
 import ./geometry { Extent, Rect, Side }
+import ./layout
 import ./popover { Reason, Rejection, Request }
 
 // A permitted side that has room, and the size that the panel would have there.
@@ -36,7 +37,7 @@ fn candidate(request: Request, visible: Rect?, side: Side) -> Candidate? {
 }
 
 fn room_on(request: Request, visible: Rect?, side: Side) -> Rect? {
-  (try visible).beside(request.anchor, side, request.gap)
+  (try visible).beside(request.anchor, side, layout.distance(request))
 }
 
 // Returns the size that the panel would have in this area, or none if that's too small for it.

@@ -9,9 +9,10 @@ pub type Length = Int where 0 <= it <= max_coordinate
 
 pub type Side = top | right | bottom | left
 
+pub data Point { x: Coordinate, y: Coordinate }
 pub data Extent { width: Length, height: Length }
 
-pub fn Extent.area(self) -> Int { @width * @height }
+internal fn Extent.area(self) -> Int { @width * @height }
 
 // Edges lie between pixels, so two rectangles that share an edge don't overlap. A rectangle may be
 // empty, as the one for a mouse pointer or a text caret is.
@@ -29,8 +30,22 @@ export fn Rect.at(x: Coordinate, y: Coordinate, width: Length, height: Length) -
 export fn Rect.width(self) -> Int { @right - @left }
 export fn Rect.height(self) -> Int { @bottom - @top }
 
+// A rectangle's range of x, or of y.
+internal data Span { start: Coordinate, end: Coordinate }
+
+// Halving the length, and not the sum, rounds the same way on both sides of zero.
+internal fn Span.middle(self) -> Int { @start + (@end - @start) / 2 }
+
+// Returns the range that runs along one of the rectangle's sides.
+internal fn Rect.along(self, side: Side) -> Span {
+  match side {
+    :top | :bottom => Span { start: @left, end: @right }
+    :left | :right => Span { start: @top, end: @bottom }
+  }
+}
+
 // Returns the area that no clip hides, or none if the clips have no point in common.
-export fn visible_area(clips: [Rect]) -> Rect? {
+internal fn visible_area(clips: [Rect]) -> Rect? {
   var area = Rect {
     left: min_coordinate,
     top: min_coordinate,
@@ -51,7 +66,7 @@ fn Rect.intersection(self, other: Rect) -> Rect? {
 }
 
 // Returns the part of this area that's on one side of the anchor, and at least `distance` from it.
-pub fn Rect.beside(self, anchor: Rect, side: Side, distance: Int) -> Rect? {
+internal fn Rect.beside(self, anchor: Rect, side: Side, distance: Int) -> Rect? {
   var left: Int = @left, top: Int = @top, right: Int = @right, bottom: Int = @bottom
   match side {
     :top => bottom = min(bottom, anchor.top - distance)
@@ -63,17 +78,17 @@ pub fn Rect.beside(self, anchor: Rect, side: Side, distance: Int) -> Rect? {
   if left <= right and top <= bottom { Rect { left, top, right, bottom } } else { none }
 }
 
-pub fn Rect.can_hold(self, size: Extent) -> Bool {
+internal fn Rect.can_hold(self, size: Extent) -> Bool {
   size.width <= @width() and size.height <= @height()
 }
 
 // Returns as much of `size` as this area can hold.
-pub fn Rect.limit(self, size: Extent) -> Extent {
+internal fn Rect.limit(self, size: Extent) -> Extent {
   Extent { width: min(size.width, @width()), height: min(size.height, @height()) }
 }
 
 // Returns the rectangle inside this area whose top left corner is nearest to (x, y).
-pub fn Rect.slide_in(self, x: Int, y: Int, size: Extent) -> Rect {
+internal fn Rect.slide_in(self, x: Int, y: Int, size: Extent) -> Rect {
   require @can_hold(size)
 
   left = x.clamp(@left, @right - size.width)

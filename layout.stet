@@ -1,7 +1,11 @@
-// Positions a panel once its side and size have been chosen.
+// Positions a panel and its arrow, once the panel's side and size have been chosen.
 
-import ./geometry { Extent, Rect, Side }
-import ./popover { Request }
+import ./geometry { Extent, Point, Rect, Side, Span }
+import ./popover { Arrow, ArrowSize, Request }
+
+// Returns how far the panel stands off from its anchor. The arrow's length counts even when the
+// arrow is left out, so that the panel doesn't jump as the arrow comes and goes.
+pub fn distance(request: Request) -> Int { request.gap + (request.arrow?.length else 0) }
 
 // Lines the panel up with its anchor, and then slides it as little as will get it inside `area`.
 pub fn position(request: Request, side: Side, size: Extent, area: Rect) -> Rect {
@@ -9,28 +13,60 @@ pub fn position(request: Request, side: Side, size: Extent, area: Rect) -> Rect 
 
   anchor = request.anchor
   x = match side {
-    :left => anchor.left - request.gap - size.width
-    :right => anchor.right + request.gap
-    :top | :bottom => aligned_start(request, anchor.left, anchor.right, size.width)
+    :left => anchor.left - distance(request) - size.width
+    :right => anchor.right + distance(request)
+    :top | :bottom => aligned_start(request, anchor.along(side), size.width)
   }
 
   y = match side {
-    :top => anchor.top - request.gap - size.height
-    :bottom => anchor.bottom + request.gap
-    :left | :right => aligned_start(request, anchor.top, anchor.bottom, size.height)
+    :top => anchor.top - distance(request) - size.height
+    :bottom => anchor.bottom + distance(request)
+    :left | :right => aligned_start(request, anchor.along(side), size.height)
   }
 
   area.slide_in(x, y, size)
 }
 
-// Returns where a panel of this length starts, along an anchor that runs from `start` to `end`.
-fn aligned_start(request: Request, start: Int, end: Int, length: Int) -> Int {
+// Returns where a panel of this length starts, along its anchor. It overhangs a small anchor by
+// enough for the arrow to clear the corner and still reach the anchor's middle.
+fn aligned_start(request: Request, anchor: Span, length: Int) -> Int {
+  overhang = if request.arrow is some(size) and 2 * arrow_inset(request, size) <= length {
+    arrow_inset(request, size)
+  } else {
+    0
+  }
+
   match request.align {
-    :start => start
-    :center => middle(start, end) - length / 2
-    :end => end - length
+    :start => min(anchor.start, anchor.middle() - overhang)
+    :center => anchor.middle() - length / 2
+    :end => max(anchor.end, anchor.middle() + overhang) - length
   }
 }
 
-// Halving the length, and not the sum, rounds the same way on both sides of zero.
-fn middle(start: Int, end: Int) -> Int { start + (end - start) / 2 }
+// Aims the arrow at the middle of the stretch where the panel and the anchor face each other, or as
+// near to that as the corners allow.
+pub fn arrow(request: Request, side: Side, rect: Rect) -> Arrow? {
+  size = try request.arrow
+  anchor = request.anchor.along(side)
+  panel = rect.along(side)
+
+  low = max(anchor.start, panel.start + arrow_inset(request, size))
+  high = min(anchor.end, panel.end - arrow_inset(request, size))
+  if low > high { return none }
+
+  facing = Span { start: max(anchor.start, panel.start), end: min(anchor.end, panel.end) }
+  aim = facing.middle().clamp(low, high)
+  tip = match side {
+    :top => Point { x: aim, y: rect.bottom + size.length }
+    :right => Point { x: rect.left - size.length, y: aim }
+    :bottom => Point { x: aim, y: rect.top - size.length }
+    :left => Point { x: rect.right + size.length, y: aim }
+  }
+
+  Arrow { offset: aim - panel.start, tip }
+}
+
+// Returns the closest that the middle of the arrow may come to either end of the panel's edge.
+fn arrow_inset(request: Request, size: ArrowSize) -> Int {
+  request.corner_radius + size.width.ceil_div(2)
+}

@@ -8,6 +8,7 @@ import ./layout
 
 pub type Coordinate = geometry.Coordinate
 pub type Length = geometry.Length
+pub type Point = geometry.Point
 pub type Extent = geometry.Extent
 pub type Rect = geometry.Rect
 pub type Side = geometry.Side
@@ -15,6 +16,9 @@ pub type Side = geometry.Side
 // How a panel lines up with its anchor, if it doesn't have to slide. `start` lines up their left
 // edges when the panel is above or below the anchor, and otherwise their top edges.
 pub type Align = start | center | end
+
+// The triangle that sticks out of a panel, `width` across its base and `length` from base to tip.
+pub data ArrowSize { width: Length, length: Length }
 
 pub data Request {
   anchor: Rect,
@@ -25,8 +29,12 @@ pub data Request {
   // The sides of the anchor that the panel may be on, most preferred first.
   sides: List<Side> = [:bottom, :top, :right, :left],
   align: Align = :center,
-  // The space to leave clear between the anchor and the panel.
+  // The space to leave clear between the anchor and the panel, or the tip of its arrow.
   gap: Length = 0,
+  // Leave this out for a panel that has no arrow.
+  arrow: ArrowSize? = none,
+  // The radius of the panel's corners, which the arrow stays off.
+  corner_radius: Length = 0,
   // The smallest that the panel may be shrunk to. Set it to `size` for one that mustn't shrink.
   min_size: Extent = Extent { width: 1, height: 1 },
   // Where this panel was last placed, if it's already open. It keeps that side while it can.
@@ -47,8 +55,18 @@ pub data Placement {
   side: Side,
   // Whether `rect` is smaller than the size that was asked for, so its contents need to scroll.
   is_shrunk: Bool,
+  // This is none if no arrow was asked for, or it can't point at the anchor and miss the corners.
+  arrow: Arrow?,
   // Why the other three sides lost, clockwise from the top.
   rejections: List<Rejection>,
+}
+
+// An arrow on the edge of the panel that faces the anchor.
+pub data Arrow {
+  // How far along that edge the middle of its base is, from the panel's left or top.
+  offset: Length,
+  // Where it ends, in the same coordinates as the anchor.
+  tip: Point,
 }
 
 pub data Rejection {
@@ -106,5 +124,6 @@ export fn place(request: Request) -> Placement fails NoRoom {
   some(Candidate { side, room, size }) = winner else fail NoRoom { rejections }
 
   rect = layout.position(request, side, size, room)
-  Placement { rect, side, is_shrunk: size != request.size, rejections }
+  arrow = layout.arrow(request, side, rect)
+  Placement { rect, side, is_shrunk: size != request.size, arrow, rejections }
 }

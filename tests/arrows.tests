@@ -1,0 +1,77 @@
+import popover { Arrow, ArrowSize, Extent, Point, Rect, Request, Side, place }
+import ./helpers { menu_at }
+
+// The middle of this arrow has to stay 14 from each end of the panel's edge.
+fn tooltip_for(anchor: Rect) -> Request {
+  Request {
+    ..menu_at(0, 0),
+    anchor,
+    gap: 2,
+    arrow: ArrowSize { width: 12, length: 6 },
+    corner_radius: 8,
+  }
+}
+
+test "the arrow points at the middle of the anchor, from a gap away" {
+  (side, rect, arrow) = each(
+    (Side.top, Rect.at(240, 192, 200, 100), Arrow { offset: 100, tip: Point { x: 340, y: 298 } }),
+    (Side.right, Rect.at(388, 260, 200, 100), Arrow { offset: 50, tip: Point { x: 382, y: 310 } }),
+    (
+      Side.bottom,
+      Rect.at(240, 328, 200, 100),
+      Arrow { offset: 100, tip: Point { x: 340, y: 322 } },
+    ),
+    (Side.left, Rect.at(92, 260, 200, 100), Arrow { offset: 50, tip: Point { x: 298, y: 310 } }),
+  )
+
+  placement = place(Request { ..tooltip_for(Rect.at(300, 300, 80, 20)), sides: [side] })
+  expect placement.rect == rect and placement.arrow == arrow
+}
+
+test "there's no arrow unless one is asked for" { expect place(menu_at(300, 300)).arrow is none }
+
+test "a side needs room for the arrow too" {
+  expect place(tooltip_for(Rect.at(300, 472, 80, 20))).side == :bottom
+  expect place(tooltip_for(Rect.at(300, 473, 80, 20))).side == :top
+}
+
+test "the arrow stays with the anchor when the panel slides" {
+  expect place(tooltip_for(Rect.at(0, 300, 80, 20))).arrow?.offset == 40
+  expect place(tooltip_for(Rect.at(720, 300, 80, 20))).arrow?.offset == 160
+}
+
+test "the arrow points at what's left of an anchor that's partly out of view" {
+  expect place(tooltip_for(Rect.at(-40, 300, 80, 20))).arrow?.tip.x == 20
+}
+
+test "the arrow stops short of a corner, and is left out once it would miss the anchor" {
+  expect place(tooltip_for(Rect.at(0, 300, 14, 20))).arrow?.offset == 14
+  expect place(tooltip_for(Rect.at(786, 300, 14, 20))).arrow?.offset == 186
+
+  placement = place(tooltip_for(Rect.at(0, 300, 13, 20)))
+  expect placement.arrow is none and placement.rect == Rect.at(0, 328, 200, 100)
+}
+
+test "an arrow of odd width doesn't touch the corner" {
+  request = Request {
+    ..tooltip_for(Rect.at(0, 300, 20, 20)),
+    arrow: ArrowSize { width: 13, length: 6 },
+  }
+
+  expect place(request).arrow?.offset == 15
+}
+
+test "a panel overhangs a small anchor so that its arrow can reach" {
+  request = tooltip_for(Rect.at(300, 300, 10, 10))
+  at_start = place(Request { ..request, align: :start })
+  at_end = place(Request { ..request, align: :end })
+  expect at_start.rect.left == 291 and at_start.arrow?.tip.x == 305
+  expect at_end.rect.right == 319 and at_end.arrow?.tip.x == 305
+}
+
+test "a panel that's too small for an arrow has none, and lines up as usual" {
+  request = Request { ..tooltip_for(Rect.at(300, 300, 10, 10)), align: :start }
+  placement = place(Request { ..request, size: Extent { width: 27, height: 20 } })
+  expect placement.arrow is none and placement.rect.left == 300
+  expect place(Request { ..request, size: Extent { width: 28, height: 20 } }).arrow?.offset == 14
+}
