@@ -16,6 +16,20 @@ pub fn winner(request: Request, visible: Rect?) -> Candidate? {
   try candidates.max_by(each => shrunk_score(request, each))
 }
 
+// Gives the panel the whole visible area, for when no side has room. It starts from its previous
+// side, or else from the one where the least of it would cover the anchor.
+pub fn forced_winner(request: Request) -> Candidate? {
+  visible = try geometry.visible_area(request.clips)
+  size = try size_in(request, visible)
+  if request.previous?.side is some(side) and request.sides.has(side) {
+    return Candidate { side, room: visible, size }
+  }
+
+  sides = sides_to_try(request)
+  roomiest = try sides.max_by(side => room_on(request, visible, side)?.limit(size).area() else 0)
+  Candidate { side: roomiest, room: visible, size }
+}
+
 // Returns the permitted sides, starting with the one that wins a tie. A side may be repeated.
 fn sides_to_try(request: Request) -> List<Side> {
   var sides = List<Side>()

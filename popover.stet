@@ -55,6 +55,9 @@ pub data Placement {
   side: Side,
   // Whether `rect` is smaller than the size that was asked for, so its contents need to scroll.
   is_shrunk: Bool,
+  // Whether no side had room, so that `place_or_cover` let the panel slide toward or over its
+  // anchor.
+  is_forced: Bool,
   // This is none if no arrow was asked for, or it can't point at the anchor and miss the corners.
   arrow: Arrow?,
   // Why the other three sides lost, clockwise from the top.
@@ -125,5 +128,21 @@ export fn place(request: Request) -> Placement fails NoRoom {
 
   rect = layout.position(request, side, size, room)
   arrow = layout.arrow(request, side, rect)
-  Placement { rect, side, is_shrunk: size != request.size, arrow, rejections }
+  Placement { rect, side, is_shrunk: size != request.size, is_forced: false, arrow, rejections }
+}
+
+// Does the same as `place`, except that when no side has room, it lets the panel cover its anchor.
+// It fails only if the visible area can't hold the panel at its smallest, or no side is permitted.
+export fn place_or_cover(request: Request) -> Placement fails NoRoom {
+  place(request) catch no_room {
+    some(Candidate { side, room, size }) = choice.forced_winner(request) else fail no_room
+    Placement {
+      rect: layout.position(request, side, size, room),
+      side,
+      is_shrunk: size != request.size,
+      is_forced: true,
+      arrow: none,
+      rejections: no_room.rejections.filter(each => each.side != side),
+    }
+  }
 }

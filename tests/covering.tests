@@ -1,0 +1,45 @@
+import popover { ArrowSize, Extent, NoRoom, Rect, Request, place, place_or_cover }
+import ./helpers { long_list_at, menu_at }
+
+// This list mustn't shrink, and in the middle of the screen it has room on neither side.
+fn rigid_list_at(y: Int) -> Request {
+  list = long_list_at(y)
+  Request { ..list, min_size: list.size }
+}
+
+test "the anchor isn't covered while there's room, even for a shrunk panel" {
+  request = each(menu_at(300, 300), long_list_at(290))
+  expect place_or_cover(request) == place(request) and not place(request).is_forced
+}
+
+test "with no room, the panel slides in from the side where it covers least" {
+  expect place_or_cover(rigid_list_at(280)).rect == Rect.at(240, 100, 200, 500)
+  expect place_or_cover(rigid_list_at(300)).rect == Rect.at(240, 0, 200, 500)
+}
+
+test "a forced panel says so, has no arrow, and explains the other sides" {
+  request = Request { ..rigid_list_at(280), arrow: ArrowSize { width: 12, length: 6 } }
+  placement = place_or_cover(request)
+  expect placement.is_forced and not placement.is_shrunk and placement.arrow is none
+  expect placement.rejections.map(each => "{each}")
+    == ["top: no room", "right: not permitted", "left: not permitted"]
+}
+
+test "a forced panel keeps its previous side" {
+  previous = place_or_cover(rigid_list_at(280))
+  expect place_or_cover(Request { ..rigid_list_at(300), previous }).rect == previous.rect
+}
+
+test "an anchor that fills the screen still gets its panel" {
+  screen = Rect.at(0, 0, 800, 600)
+  request = Request { anchor: screen, size: Extent { width: 900, height: 100 }, clips: [screen] }
+  expect place(request) fails NoRoom { .. }
+  expect place_or_cover(request).rect == Rect.at(0, 500, 800, 100)
+  expect place_or_cover(request).is_shrunk
+}
+
+test "it fails if covering the anchor wouldn't help" {
+  list = rigid_list_at(280)
+  expect place_or_cover(Request { ..list, clips: [Rect.at(0, 0, 800, 499)] }) fails NoRoom { .. }
+  expect place_or_cover(Request { ..list, sides: [] }) fails NoRoom { .. }
+}
