@@ -8,6 +8,13 @@ import ./popover { Reason, Rejection, Request }
 pub data Candidate { side: Side, room: Rect, size: Extent }
 
 pub fn winner(request: Request, visible: Rect?) -> Candidate? {
+  claim if result is some(best) { offer(request, visible, best.side) == best }
+  claim every side: Side {
+    if offer(request, visible, side) is some(other) {
+      result is some(best) and if is_full(request, visible, other) { best.size == other.size }
+    }
+  }
+
   candidates = sides_to_try(request).filter_map(side => candidate(request, visible, side))
 
   // No side can help a panel that's larger than the visible area, so that isn't held against any.
@@ -32,6 +39,8 @@ pub fn forced_winner(request: Request) -> Candidate? {
 
 // Returns the permitted sides, starting with the one that wins a tie. A side may be repeated.
 fn sides_to_try(request: Request) -> List<Side> {
+  claim every side: Side { result.has(side) == request.sides.has(side) }
+
   var sides = List<Side>()
   if request.previous?.side is some(side) and request.sides.has(side) { sides.push(side) }
   if request.parent?.side is some(side) and request.sides.has(side) { sides.push(side) }
@@ -73,8 +82,10 @@ pub fn rejections(request: Request, visible: Rect?, winner: Candidate?) -> List<
 
 fn reason(request: Request, visible: Rect?, side: Side, winner: Candidate?) -> Reason {
   if not request.sides.has(side) { return :not_permitted }
+
+  // If there's no winner, that's because no permitted side has room.
+  best = winner else return :no_room
   loser = candidate(request, visible, side) else return :no_room
-  best = winner else panic("a permitted side has room, so there's a winner")
 
   if is_smaller(loser.size, best.size) { return :less_room }
   if request.previous?.side == best.side { return :kept_previous }
@@ -85,4 +96,13 @@ fn reason(request: Request, visible: Rect?, side: Side, winner: Candidate?) -> R
 // Areas alone would miss the difference between two panels that have no width, or no height.
 fn is_smaller(a: Extent, b: Extent) -> Bool {
   a.area() < b.area() or (a != b and a.width <= b.width and a.height <= b.height)
+}
+
+// What a side has to offer, which is nothing if it isn't permitted.
+spec fn offer(request: Request, visible: Rect?, side: Side) -> Candidate? {
+  if request.sides.has(side) { candidate(request, visible, side) } else { none }
+}
+
+spec fn is_full(request: Request, visible: Rect?, candidate: Candidate) -> Bool {
+  visible is some(area) and candidate.size == area.limit(request.size)
 }

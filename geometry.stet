@@ -46,6 +46,11 @@ internal fn Rect.along(self, side: Side) -> Span {
 
 // Returns the area that no clip hides, or none if the clips have no point in common.
 internal fn visible_area(clips: [Rect]) -> Rect? {
+  claim if result is some(area) { area.is_inside_all(clips) }
+  claim every rect: Rect {
+    if rect.is_inside_all(clips) { result is some(area) and rect.is_inside(area) }
+  }
+
   var area = Rect {
     left: min_coordinate,
     top: min_coordinate,
@@ -53,7 +58,15 @@ internal fn visible_area(clips: [Rect]) -> Rect? {
     bottom: max_coordinate,
   }
 
-  for clip in clips { area = try area.intersection(clip) }
+  for at, clip in clips {
+    invariant area.is_inside_all(clips[..at])
+    invariant every rect: Rect {
+      if rect.is_inside_all(clips) { rect.is_inside(area) }
+    }
+
+    area = try area.intersection(clip)
+  }
+
   area
 }
 
@@ -66,7 +79,7 @@ fn Rect.intersection(self, other: Rect) -> Rect? {
 }
 
 // Returns the part of this area that's on one side of the anchor, and at least `distance` from it.
-internal fn Rect.beside(self, anchor: Rect, side: Side, distance: Int) -> Rect? {
+internal fn Rect.beside(self, anchor: Rect, side: Side, distance: Size) -> Rect? {
   var left: Int = @left, top: Int = @top, right: Int = @right, bottom: Int = @bottom
   match side {
     :top => bottom = min(bottom, anchor.top - distance)
@@ -94,4 +107,12 @@ internal fn Rect.slide_in(self, x: Int, y: Int, size: Extent) -> Rect {
   left = x.clamp(@left, @right - size.width)
   top = y.clamp(@top, @bottom - size.height)
   Rect.at(left, top, size.width, size.height)
+}
+
+internal spec fn Rect.is_inside(self, outer: Rect) -> Bool {
+  outer.left <= @left and @right <= outer.right and outer.top <= @top and @bottom <= outer.bottom
+}
+
+internal spec fn Rect.is_inside_all(self, clips: [Rect]) -> Bool {
+  every clip in clips { @is_inside(clip) }
 }

@@ -1,11 +1,11 @@
 // Positions a panel and its arrow, once the panel's side and size have been chosen.
 
-import ./geometry { Extent, Point, Rect, Side, Span }
+import ./geometry { Extent, Length, Point, Rect, Side, Span }
 import ./popover { Arrow, ArrowSize, Request }
 
 // Returns how far the panel stands off from its anchor. The arrow's length counts even when the
 // arrow is left out, so that the panel doesn't jump as the arrow comes and goes.
-pub fn distance(request: Request) -> Int { request.gap + (request.arrow?.length else 0) }
+pub fn distance(request: Request) -> Size { request.gap + (request.arrow?.length else 0) }
 
 // Lines the panel up with its anchor, and then slides it as little as will get it inside `area`.
 pub fn position(request: Request, side: Side, size: Extent, area: Rect) -> Rect {
@@ -29,7 +29,7 @@ pub fn position(request: Request, side: Side, size: Extent, area: Rect) -> Rect 
 
 // Returns where a panel of this length starts, along its anchor. It overhangs a small anchor by
 // enough for the arrow to clear the corner and still reach the anchor's middle.
-fn aligned_start(request: Request, anchor: Span, length: Int) -> Int {
+fn aligned_start(request: Request, anchor: Span, length: Length) -> Int {
   overhang = if request.arrow is some(size) and 2 * arrow_inset(request, size) <= length {
     arrow_inset(request, size)
   } else {
@@ -46,6 +46,14 @@ fn aligned_start(request: Request, anchor: Span, length: Int) -> Int {
 // Aims the arrow at the middle of the stretch where the panel and the anchor face each other, or as
 // near to that as the corners allow.
 pub fn arrow(request: Request, side: Side, rect: Rect) -> Arrow? {
+  // This keeps the tip within the range of a coordinate.
+  proved require match side {
+    :top => rect.bottom + distance(request) <= request.anchor.top
+    :right => rect.left - distance(request) >= request.anchor.right
+    :bottom => rect.top - distance(request) >= request.anchor.bottom
+    :left => rect.right + distance(request) <= request.anchor.left
+  }
+
   size = try request.arrow
   anchor = request.anchor.along(side)
   panel = rect.along(side)

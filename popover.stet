@@ -2,6 +2,8 @@
 
 pub module
 
+must not panic
+
 import ./choice { Candidate }
 import ./geometry
 import ./layout
@@ -67,7 +69,7 @@ pub data Placement {
 // An arrow on the edge of the panel that faces the anchor.
 pub data Arrow {
   // How far along that edge the middle of its base is, from the panel's left or top.
-  offset: Length,
+  offset: Int,
   // Where it ends, in the same coordinates as the anchor.
   tip: Point,
 }
@@ -121,6 +123,9 @@ NoRoom is Shown {
 
 // Places the panel inside the visible area, and clear of its anchor.
 export fn place(request: Request) -> Placement fails NoRoom {
+  claim never panics
+  claim terminates
+
   visible = geometry.visible_area(request.clips)
   winner = choice.winner(request, visible)
   rejections = choice.rejections(request, visible, winner)
@@ -134,6 +139,9 @@ export fn place(request: Request) -> Placement fails NoRoom {
 // Does the same as `place`, except that when no side has room, it lets the panel cover its anchor.
 // It fails only if the visible area can't hold the panel at its smallest, or no side is permitted.
 export fn place_or_cover(request: Request) -> Placement fails NoRoom {
+  claim never panics
+  claim terminates
+
   place(request) catch no_room {
     some(Candidate { side, room, size }) = choice.forced_winner(request) else fail no_room
     Placement {

@@ -1,0 +1,92 @@
+// The rules in NOTES.md, proved for every request. This file is only here for its proofs, and its
+// definitions are written from the spec, without calling the code that they judge.
+
+import ./geometry { Rect, Side }
+import ./popover { Request, place, place_or_cover }
+
+spec fn is_visible(request: Request, rect: Rect) -> Bool {
+  every clip in request.clips {
+    clip.left <= rect.left
+      and rect.right <= clip.right
+      and clip.top <= rect.top
+      and rect.bottom <= clip.bottom
+  }
+}
+
+// How far `rect` is from the anchor, on one side of it. It's negative if it isn't on that side.
+spec fn clearance(anchor: Rect, side: Side, rect: Rect) -> Int {
+  match side {
+    :top => anchor.top - rect.bottom
+    :right => rect.left - anchor.right
+    :bottom => rect.top - anchor.bottom
+    :left => anchor.left - rect.right
+  }
+}
+
+// Whether a panel could go at `rect`, on a permitted side, with space for its gap and arrow.
+spec fn is_free(request: Request, side: Side, rect: Rect) -> Bool {
+  request.sides.has(side)
+    and is_visible(request, rect)
+    and clearance(request.anchor, side, rect) >= request.gap + (request.arrow?.length else 0)
+}
+
+spec fn is_whole(request: Request, rect: Rect) -> Bool {
+  rect.right - rect.left == request.size.width and rect.bottom - rect.top == request.size.height
+}
+
+spec fn is_allowed_size(request: Request, rect: Rect) -> Bool {
+  min(request.min_size.width, request.size.width) <= rect.right - rect.left <= request.size.width
+    and min(request.min_size.height, request.size.height)
+      <= rect.bottom - rect.top
+      <= request.size.height
+}
+
+spec fn overlaps(a: Rect, b: Rect) -> Bool {
+  a.left < b.right and b.left < a.right and a.top < b.bottom and b.top < a.bottom
+}
+
+pub proof fn is_visible_and_clear_of_its_anchor(request: Request) {
+  claim if place(request) returns placement {
+    is_free(request, placement.side, placement.rect)
+      and not overlaps(placement.rect, request.anchor)
+  }
+}
+
+pub proof fn has_an_allowed_size(request: Request) {
+  claim if place(request) returns placement {
+    is_allowed_size(request, placement.rect)
+      and placement.is_shrunk == not is_whole(request, placement.rect)
+  }
+}
+
+// `spot` is any place that the panel could have gone.
+pub proof fn is_placed_if_there_is_room(request: Request, side: Side, spot: Rect) {
+  require is_free(request, side, spot) and is_allowed_size(request, spot)
+
+  claim is_visible(request, place(request).rect)
+}
+
+pub proof fn shrinks_as_a_last_resort(request: Request, side: Side, spot: Rect) {
+  require is_free(request, side, spot) and is_whole(request, spot)
+
+  claim is_whole(request, place(request).rect)
+}
+
+pub proof fn covers_as_a_last_resort(request: Request) {
+  claim if place(request) returns placement {
+    not placement.is_forced and place_or_cover(request) == placement
+  }
+
+  claim if place_or_cover(request) returns placement {
+    is_visible(request, placement.rect)
+      and is_allowed_size(request, placement.rect)
+      and request.sides.has(placement.side)
+      and (placement.is_forced or not overlaps(placement.rect, request.anchor))
+  }
+}
+
+pub proof fn is_shown_if_it_can_be(request: Request, spot: Rect) {
+  require is_visible(request, spot) and is_allowed_size(request, spot) and request.sides.size > 0
+
+  claim is_visible(request, place_or_cover(request).rect)
+}
