@@ -8,19 +8,35 @@ import ./popover { Reason, Rejection, Request }
 pub data Candidate { side: Side, room: Rect, size: Extent }
 
 pub fn winner(request: Request, visible: Rect?) -> Candidate? {
-  claim if result is some(best) { offer(request, visible, best.side) == best }
+  claim if result is some(best) { candidate(request, visible, best.side) == best }
   claim every side: Side {
-    if offer(request, visible, side) is some(other) {
-      result is some(best) and if is_full(request, visible, other) { best.size == other.size }
+    if candidate(request, visible, side) is some(other) {
+      result is some(best) and score(request, visible, best) >= score(request, visible, other)
     }
   }
 
-  candidates = sides_to_try(request).filter_map(side => candidate(request, visible, side))
+  candidates = Side.all.filter_map(side => candidate(request, visible, side))
+  try candidates.max_by(each => score(request, visible, each))
+}
 
+// The side with the highest score wins. The parts are compared in order.
+fn score(request: Request, visible: Rect?, candidate: Candidate) -> (Bool, Int, Int) {
   // No side can help a panel that's larger than the visible area, so that isn't held against any.
-  full_size = (try visible).limit(request.size)
-  if candidates.first_where(each => each.size == full_size) is some(full) { return full }
-  try candidates.max_by(each => shrunk_score(request, each))
+  is_full_size = visible?.limit(request.size) == candidate.size
+
+  // The previous side counts double. Without that head start, a shrunk panel would flicker between
+  // sides with about the same room. If that side always won, the panel could dwindle to a sliver.
+  area = candidate.size.area()
+  weighted_area = if request.previous?.side == candidate.side { 2 * area } else { area }
+
+  (is_full_size, weighted_area, preference(request, candidate.side))
+}
+
+// Breaks a tie between permitted sides, in favor of the higher number.
+fn preference(request: Request, side: Side) -> Int {
+  if request.previous?.side == side { return 2 }
+  if request.parent?.side == side { return 1 }
+  -(request.sides.find(side) else request.sides.size)
 }
 
 // Gives the panel the whole visible area, for when no side has room. It starts from its previous
@@ -28,33 +44,19 @@ pub fn winner(request: Request, visible: Rect?) -> Candidate? {
 pub fn forced_winner(request: Request) -> Candidate? {
   visible = try geometry.visible_area(request.clips)
   size = try size_in(request, visible)
-  if request.previous?.side is some(side) and request.sides.has(side) {
-    return Candidate { side, room: visible, size }
-  }
+  best = try request.sides.max_by(
+    side => (
+      request.previous?.side == side,
+      room_on(request, visible, side)?.limit(size).area() else 0,
+      preference(request, side),
+    )
+  )
 
-  sides = sides_to_try(request)
-  roomiest = try sides.max_by(side => room_on(request, visible, side)?.limit(size).area() else 0)
-  Candidate { side: roomiest, room: visible, size }
-}
-
-// Returns the permitted sides, starting with the one that wins a tie. A side may be repeated.
-fn sides_to_try(request: Request) -> List<Side> {
-  claim every side: Side { result.has(side) == request.sides.has(side) }
-
-  var sides = List<Side>()
-  if request.previous?.side is some(side) and request.sides.has(side) { sides.push(side) }
-  if request.parent?.side is some(side) and request.sides.has(side) { sides.push(side) }
-  sides + request.sides
-}
-
-// The previous side counts double. Without that head start, a panel would flicker between two sides
-// that have about the same room. If that side always won, the panel could dwindle to a sliver.
-fn shrunk_score(request: Request, candidate: Candidate) -> Int {
-  area = candidate.size.area()
-  if request.previous?.side == candidate.side { 2 * area } else { area }
+  Candidate { side: best, room: visible, size }
 }
 
 fn candidate(request: Request, visible: Rect?, side: Side) -> Candidate? {
+  if not request.sides.has(side) { return none }
   room = try room_on(request, visible, side)
   Candidate { side, room, size: try size_in(request, room) }
 }
@@ -96,13 +98,4 @@ fn reason(request: Request, visible: Rect?, side: Side, winner: Candidate?) -> R
 // Areas alone would miss the difference between two panels that have no width, or no height.
 fn is_smaller(a: Extent, b: Extent) -> Bool {
   a.area() < b.area() or (a != b and a.width <= b.width and a.height <= b.height)
-}
-
-// What a side has to offer, which is nothing if it isn't permitted.
-spec fn offer(request: Request, visible: Rect?, side: Side) -> Candidate? {
-  if request.sides.has(side) { candidate(request, visible, side) } else { none }
-}
-
-spec fn is_full(request: Request, visible: Rect?, candidate: Candidate) -> Bool {
-  visible is some(area) and candidate.size == area.limit(request.size)
 }
