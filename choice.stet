@@ -96,6 +96,6 @@ fn reason(request: Request, visible: Rect?, side: Side, winner: Candidate?) -> R
 }
 
 // Areas alone would miss the difference between two panels that have no width, or no height.
-fn is_smaller(a: Extent, b: Extent) -> Bool {
+pub fn is_smaller(a: Extent, b: Extent) -> Bool {
   a.area() < b.area() or (a != b and a.width <= b.width and a.height <= b.height)
 }
