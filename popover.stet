@@ -47,7 +47,12 @@ pub data Request {
 
 // Makes the request for a submenu that opens level with a row of its parent. It prefers the right,
 // unless the parent opened to the left.
-export fn Request.submenu(parent: Placement, row: Rect, size: Extent, clips: [Rect]) -> Request {
+export fn Request.submenu(
+  take parent: Placement,
+  row: Rect,
+  size: Extent,
+  clips: [Rect],
+) -> Request {
   Request { anchor: row, size, clips, sides: [:right, :left], align: :start, parent }
 }
 
