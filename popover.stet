@@ -56,6 +56,12 @@ export fn Request.submenu(
   Request { anchor: row, size, clips, sides: [:right, :left], align: :start, parent }
 }
 
+// Whether any of the anchor is in the visible area, or touches it. A panel stays in view when its
+// anchor doesn't, so use this to hide one whose anchor has scrolled away.
+export fn Request.is_anchor_in_view(self) -> Bool {
+  geometry.visible_area(@clips + [@anchor]) is not none
+}
+
 pub data Placement {
   rect: Rect,
   // The side of the anchor that the panel is on.

@@ -44,6 +44,12 @@ test "a panel stays in view when its anchor doesn't" {
   expect place(menu_at(5000, 5000)).rect == Rect.at(600, 500, 200, 100)
 }
 
+test "a caller can tell when the anchor has scrolled away" {
+  expect menu_at(300, each(-20, 300, 600)).is_anchor_in_view()
+  expect not menu_at(300, each(-21, 601)).is_anchor_in_view()
+  expect not menu_at(each(-81, 801), 300).is_anchor_in_view()
+}
+
 test "a context menu opens at the pointer" {
   request = Request { ..menu_at(0, 0), anchor: Rect.at(50, 590, 0, 0), align: :start }
   expect place(request).rect == Rect.at(50, 490, 200, 100)
