@@ -14,3 +14,13 @@
 4. My submenu opens in its parent's direction if it fits there, unless that would break rule 3.
 5. The arrow points at the anchor and stays off the rounded corners.
 6. I'm told why each other side lost, and the reason is true.
+
+## Other rules
+- A panel whose anchor is out of view stays at the nearest edge of the visible area. Its arrow may then stick out of that area, toward the anchor.
+- With no clips, everything is visible. A side that's listed twice counts where it first appears.
+- A previous side, or a parent's, is ignored if it isn't permitted.
+- The arrow aims at the middle of the stretch where the panel and the anchor face each other, or as near as the corners allow. The anchor's very edge counts as the anchor.
+- A panel that's aligned to the start or end of a small anchor overhangs it, so that the arrow can reach the anchor's middle.
+- The arrow's length is kept clear even when the arrow is left out, so that the panel doesn't jump.
+- A forced panel has no arrow. It keeps its previous side, or else slides in from the side that has room for the most of it.
+- A `min_size` that's larger than `size` doesn't make the panel grow.

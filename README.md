@@ -1,2 +1,83 @@
 # popover
-Positions tooltips, dropdowns and cascading submenus beside their anchors. SPEC.md describes it.
+Positions tooltips, dropdowns and cascading submenus beside their anchors, and holds them steady while the anchor moves. It flips a panel to another side, slides it along that side, and shrinks it as a last resort. It only does the geometry, so it suits a web page, a canvas, a game or a terminal.
+
+Add it to a Stet program with `stet add PATH/TO/THIS/FOLDER ui/popover`.
+
+```stet
+import ui/popover { ArrowSize, Extent, Rect, Request }
+
+fn main() {
+  screen = Rect.at(0, 0, 800, 600)
+  request = Request {
+    anchor: Rect.at(700, 550, 80, 20),
+    size: Extent { width: 200, height: 100 },
+    min_size: Extent { width: 120, height: 60 },
+    clips: [screen],
+    sides: [:bottom, :top],
+    arrow: ArrowSize { width: 12, length: 6 },
+    corner_radius: 8,
+  }
+
+  menu = popover.place(request)
+  Console.print("{menu.side.name} at {menu.rect.left}, {menu.rect.top}")  // top at 600, 444
+  if menu.arrow is some(arrow) { Console.print("arrow at {arrow.offset}") }  // arrow at 140
+  for rejection in menu.rejections { Console.print("{rejection}") }  // right: not permitted, …
+
+  // When the anchor moves, pass the last placement. There's room below now, but the menu stays.
+  moved = popover.place(Request { ..request, anchor: Rect.at(700, 300, 80, 20), previous: menu })
+  Console.print(moved.side.name)  // top
+
+  // A submenu's anchor is a row of its parent.
+  row = Rect.at(moved.rect.left, moved.rect.top + 20, 200, 20)
+  submenu = popover.place(Request.submenu(moved, row, request.size, [screen]))
+  Console.print(submenu.side.name)  // left
+}
+```
+
+demo/main.stet draws a tooltip, a moving dropdown and a cascade in the terminal. Build it with `stet build demo/main.stet -o tmp/demo`, and run `tmp/demo`.
+
+For JavaScript, build the package with `stet build --lib js popover.stet -o dist/js`, and for Python, with `--lib python`. hosts/ has a caller in each.
+
+## Calls
+| Call | What it does |
+|-|-|
+| `place(request)` | Returns a `Placement`. If no permitted side has room even for `min_size`, it fails with `NoRoom`, which says why each side lost. |
+| `place_or_cover(request)` | The same, but with no room it slides the panel over its anchor, and sets `is_forced`. It fails only if the visible area can't hold `min_size`, or `sides` is empty. |
+| `Request.submenu(parent, row, size, clips)` | Makes the request for a submenu, to the right or left of its row and level with it. |
+| `request.is_anchor_in_view()` | Says when to hide a panel because its anchor has scrolled away. |
+
+| A `Request` has | Default | Meaning |
+|-|-|-|
+| `anchor`, `size` | | The anchor's rectangle, and the size that the panel would like. |
+| `clips` | | The regions that clip the panel. The visible area is what they all have in common. For a margin, pass a smaller one. |
+| `sides` | bottom, top, right, left | The permitted sides, most preferred first. |
+| `align` | `:center` | Or `:start` or `:end`, to line up the left or top edges, or the right or bottom ones. |
+| `gap` | 0 | The space between the anchor and the panel, or its arrow's tip. |
+| `arrow`, `corner_radius` | none, 0 | The arrow's width and length, and the radius of the corners that it stays off. |
+| `min_size` | 1 by 1 | The smallest that the panel can be read at. Set it to `size` to forbid shrinking. |
+| `previous`, `parent` | none | This panel's last placement, and its parent menu's. |
+
+A `Placement` has the panel's `rect` and `side`, `is_shrunk`, `is_forced`, the `arrow` (its `offset` along the edge and its `tip`), and `rejections`, with a reason and the free room for each of the other three sides.
+
+Coordinates are 32-bit whole numbers, with y growing downward. If yours are fractional, round the anchor outward, the clips inward and the size up, or work in a finer unit such as 1/64 of a pixel. If a shrunk panel's text wraps, measure it at its new width and place it again.
+
+## How a side is chosen
+1. Of the permitted sides where the panel fits whole, it takes its previous side, or else its parent's, or else the first in `sides`. A panel that's larger than the visible area is first cut down to that.
+2. If there are none, it shrinks, on the side where the most of it shows. Its previous side counts double, so that it doesn't flicker.
+
+## What's proved
+These hold for every request to `place` (proved.stet).
+- If any permitted side has room, the panel is placed on a permitted side, wholly inside every clip, and at least the gap away from its anchor.
+- It's whole if it could be whole on any permitted side. It's never larger than `size`, nor shrunk below `min_size`.
+- It keeps its previous side while it fits there whole. Unless it stays on its previous side, a submenu takes its parent's side if it fits there whole.
+- If the anchor moves and the panel stays on one side, none of its edges moves further than the anchor did, or the other way. Passing a placement back as `previous`, with nothing else changed, gives the same rectangle.
+- An arrow points at the anchor and stays off the corners. It's left out only if no position on the panel's side would allow one.
+- Each other side is listed once, and what its reason says is true.
+- `place_or_cover` gives the same answer whenever `place` succeeds. If any side is permitted and the visible area can hold `min_size`, it succeeds, with the panel inside every clip.
+- Both calls always finish, and never panic.
+
+## What's only tested
+- Which side a shrunk panel takes, and which reason is given when several are true, are compared with a search of every rectangle on a small screen (tests/model.tests).
+- Examples cover alignment, the exact gap, where on the anchor the arrow aims, a rejection's `room`, the reasons in a `NoRoom`, where a forced panel goes, `Request.submenu`, `is_anchor_in_view`, and calls from JavaScript and Python.
+
+A rectangle's edges are checked at run time as it's made: they have to be in order and fit in 32 bits. Breaking that is a panic in Stet, and an `InvalidArgument` in another language.
