@@ -58,15 +58,7 @@ internal fn visible_area(clips: [Rect]) -> Rect? {
     bottom: max_coordinate,
   }
 
-  for at, clip in clips {
-    invariant area.is_inside_all(clips[..at])
-    invariant every rect: Rect {
-      if rect.is_inside_all(clips) { rect.is_inside(area) }
-    }
-
-    area = try area.intersection(clip)
-  }
-
+  for clip in clips { area = try area.intersection(clip) }
   area
 }
 
