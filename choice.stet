@@ -44,7 +44,8 @@ fn preference(request: Request, side: Side) -> Int {
 pub fn forced_winner(request: Request) -> Candidate? {
   visible = try geometry.visible_area(request.clips)
   size = try size_in(request, visible)
-  best = try request.sides.max_by(
+  permitted = Side.all.filter(side => request.sides.has(side))
+  best = try permitted.max_by(
     side => (
       request.previous?.side == side,
       room_on(request, visible, side)?.limit(size).area() else 0,

@@ -1,5 +1,5 @@
 import assert from "node:assert/strict";
-import { InvalidArgument, NoRoom, Rect, Request, place } from "../dist/js/index.js";
+import { InvalidArgument, NoRoom, Rect, Request, place, placeOrCover } from "../dist/js/index.js";
 
 const screen = Rect.at(0, 0, 800, 600);
 const size = { width: 200, height: 100 };
@@ -26,5 +26,6 @@ assert.equal(Rect.height(huge.rect), most);
 
 // The lists have no limit, so the work has to stay linear in their lengths.
 const clips = Array(1_000_000).fill(screen);
-const sides = [...Array(1_000_000).fill("bottom"), "top"];
+const sides = [...Array(500_000).fill("bottom"), ...Array(500_000).fill("top")];
 assert.equal(place({ ...request, clips, sides }).side, "top");
+assert.equal(placeOrCover({ ...request, anchor: screen, clips, sides }).side, "bottom");
