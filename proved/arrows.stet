@@ -1,0 +1,49 @@
+// The arrow points at the anchor and stays off the corners.
+
+part of proved
+
+// Whether an arrow whose tip is level with `aim` would point at the anchor and miss the corners.
+// The lengths are doubled, so that half of an odd width is exact.
+spec fn is_good_aim(request: Request, side: Side, rect: Rect, aim: Int) -> Bool {
+  size = request.arrow else return false
+  anchor = request.anchor
+  margin = 2 * request.corner_radius + size.width
+  match side {
+    :top | :bottom => anchor.left <= aim <= anchor.right
+      and 2 * (aim - rect.left) >= margin
+      and 2 * (rect.right - aim) >= margin
+    :left | :right => anchor.top <= aim <= anchor.bottom
+      and 2 * (aim - rect.top) >= margin
+      and 2 * (rect.bottom - aim) >= margin
+  }
+}
+
+spec fn is_good_arrow(request: Request, side: Side, rect: Rect, arrow: Arrow) -> Bool {
+  size = request.arrow else return false
+  tip = arrow.tip
+  sticks_out_toward_anchor = match side {
+    :top => tip.y == rect.bottom + size.length and tip.y + request.gap <= request.anchor.top
+    :right => tip.x == rect.left - size.length and tip.x - request.gap >= request.anchor.right
+    :bottom => tip.y == rect.top - size.length and tip.y - request.gap >= request.anchor.bottom
+    :left => tip.x == rect.right + size.length and tip.x + request.gap <= request.anchor.left
+  }
+
+  sticks_out_toward_anchor and match side {
+    :top | :bottom => tip.x == rect.left + arrow.offset and is_good_aim(request, side, rect, tip.x)
+    :left | :right => tip.y == rect.top + arrow.offset and is_good_aim(request, side, rect, tip.y)
+  }
+}
+
+pub proof fn arrow_points_at_the_anchor(request: Request) {
+  claim if place_or_cover(request) returns placement and placement.arrow is some(arrow) {
+    is_good_arrow(request, placement.side, placement.rect, arrow)
+  }
+}
+
+// If the panel could have had an arrow anywhere on the side that it took, then it has one.
+pub proof fn has_an_arrow_if_it_can(request: Request, side: Side, spot: Rect, aim: Int) {
+  require is_free(request, side, spot) and is_allowed_size(request, spot)
+  require is_good_aim(request, side, spot, aim)
+
+  claim if place(request).side == side { place(request).arrow is not none }
+}

@@ -1,0 +1,30 @@
+// A panel is visible, clear of its anchor, and no smaller than it has to be.
+
+part of proved
+
+pub proof fn is_visible_and_clear_of_its_anchor(request: Request) {
+  claim if place(request) returns placement {
+    is_free(request, placement.side, placement.rect)
+      and not overlaps(placement.rect, request.anchor)
+  }
+}
+
+pub proof fn has_an_allowed_size(request: Request) {
+  claim if place(request) returns placement {
+    is_allowed_size(request, placement.rect)
+      and placement.is_shrunk == not is_whole(request, placement.rect)
+  }
+}
+
+// `spot` is any place that the panel could have gone.
+pub proof fn is_placed_if_there_is_room(request: Request, side: Side, spot: Rect) {
+  require is_free(request, side, spot) and is_allowed_size(request, spot)
+
+  claim is_visible(request, place(request).rect)
+}
+
+pub proof fn shrinks_as_a_last_resort(request: Request, side: Side, spot: Rect) {
+  require is_free(request, side, spot) and is_whole(request, spot)
+
+  claim is_whole(request, place(request).rect)
+}
