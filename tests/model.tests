@@ -4,8 +4,8 @@ import random
 
 const screen = 10
 
-// Whether a panel could be here, ignoring how it lines up with the anchor.
-fn is_allowed(request: Request, side: Side, rect: Rect) -> Bool {
+// How much further the panel is from its anchor than the gap and the arrow call for.
+fn extra_gap(request: Request, side: Side, rect: Rect) -> Int {
   anchor = request.anchor
   clearance = match side {
     :top => anchor.top - rect.bottom
@@ -14,13 +14,19 @@ fn is_allowed(request: Request, side: Side, rect: Rect) -> Bool {
     :left => anchor.left - rect.right
   }
 
-  clearance >= request.gap + (request.arrow?.length else 0)
-    and request.clips.all(
-      clip => clip.left <= rect.left
-        and rect.right <= clip.right
-        and clip.top <= rect.top
-        and rect.bottom <= clip.bottom
-    )
+  clearance - request.gap - (request.arrow?.length else 0)
+}
+
+fn contains(outer: Rect, inner: Rect) -> Bool {
+  outer.left <= inner.left
+    and inner.right <= outer.right
+    and outer.top <= inner.top
+    and inner.bottom <= outer.bottom
+}
+
+// Whether a panel could be here, ignoring how it lines up with the anchor.
+fn is_allowed(request: Request, side: Side, rect: Rect) -> Bool {
+  extra_gap(request, side, rect) >= 0 and request.clips.all(clip => contains(clip, rect))
 }
 
 fn spots(request: Request, side: Side, size: Extent) -> List<Rect> {
@@ -80,25 +86,55 @@ fn expected_reason(request: Request, side: Side, winner: Side, best: Extent) -> 
   if request.parent?.side == winner { :followed_parent } else { :less_preferred }
 }
 
-// Every offset at which an arrow would point at the anchor and miss the corners.
-fn arrow_offsets(request: Request, side: Side, rect: Rect) -> List<Int> {
-  arrow = request.arrow else return []
-  anchor = request.anchor
-  (start, length, from, to) = if side is :top | :bottom {
-    (rect.left, rect.width(), anchor.left, anchor.right)
+// Where a rectangle starts along a side, its middle, and where it ends.
+fn landmarks(rect: Rect, side: Side) -> (Int, Int, Int) {
+  (start, end) = if side is :top | :bottom {
+    (rect.left, rect.right)
   } else {
-    (rect.top, rect.height(), anchor.top, anchor.bottom)
+    (rect.top, rect.bottom)
   }
 
-  var offsets = List<Int>()
-  for offset in 0..=length {
-    to_corner = F64(min(offset, length - offset)) - F64(arrow.width) / 2.0
-    if from <= start + offset <= to and to_corner >= F64(request.corner_radius) {
-      offsets.push(offset)
-    }
+  (start, (start + end).floor_div(2), end)
+}
+
+// Every point along the panel's edge at which an arrow would miss the corners.
+fn aims_off_the_corners(request: Request, side: Side, rect: Rect) -> List<Int> {
+  arrow = request.arrow else return []
+  (start, _, end) = landmarks(rect, side)
+
+  var aims = List<Int>()
+  for aim in start..=end {
+    to_corner = F64(min(aim - start, end - aim)) - F64(arrow.width) / 2.0
+    if to_corner >= F64(request.corner_radius) { aims.push(aim) }
   }
 
-  offsets
+  aims
+}
+
+fn expected_arrow_offset(request: Request, side: Side, rect: Rect) -> Int? {
+  (start, _, end) = landmarks(rect, side)
+  (from, _, to) = landmarks(request.anchor, side)
+  target = (max(start, from) + min(end, to)).floor_div(2)
+  aims = aims_off_the_corners(request, side, rect).filter(aim => from <= aim <= to)
+  (try aims.min_by(aim => (aim - target).abs())) - start
+}
+
+// How far along its side the panel is from where `align` would have it.
+fn slide(request: Request, side: Side, rect: Rect) -> Int {
+  (start, middle, end) = landmarks(rect, side)
+  (from, target, to) = landmarks(request.anchor, side)
+  aims = aims_off_the_corners(request, side, rect)
+  match request.align {
+    :start => max(start - from, (aims.first() else start) - target)
+    :center => middle - target
+    :end => min(end - to, (aims.last() else end) - target)
+  }
+}
+
+fn nearest(request: Request, side: Side, choices: [Rect]) -> Rect? {
+  try choices.min_by(
+    rect => extra_gap(request, side, rect).abs() + slide(request, side, rect).abs()
+  )
 }
 
 fn expect_agreement(request: Request) {
@@ -109,18 +145,17 @@ fn expect_agreement(request: Request) {
 
   placement = popover.place(request)
   choices = spots(request, side, size)
-  expect placement.side == side and choices.has(placement.rect)
+  expect placement.side == side and placement.rect == nearest(request, side, choices)
   expect placement.is_shrunk == (size != request.size)
 
   losers = Side.all.filter(other => other != side)
   expect placement.rejections.map(each => (each.side, each.reason))
     == losers.map(loser => (loser, expected_reason(request, loser, side, size)))
 
-  if placement.arrow is some(arrow) {
-    expect arrow_offsets(request, side, placement.rect).has(arrow.offset)
-  } else {
+  expect placement.arrow?.offset == expected_arrow_offset(request, side, placement.rect)
+  if placement.arrow is none {
     // Sliding the panel elsewhere on this side wouldn't have saved the arrow.
-    expect choices.all(rect => arrow_offsets(request, side, rect).is_empty())
+    expect choices.all(rect => expected_arrow_offset(request, side, rect) is none)
   }
 }
 
