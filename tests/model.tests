@@ -81,7 +81,8 @@ fn expected_winner(request: Request) -> (Side, Extent)? {
 fn expected_reason(request: Request, side: Side, winner: Side, best: Extent) -> Reason {
   if not request.sides.has(side) { return :not_permitted }
   size = largest_size(request, side) else return :no_room
-  if area(size) < area(best) { return :less_room }
+  fits_inside = size != best and size.width <= best.width and size.height <= best.height
+  if area(size) < area(best) or fits_inside { return :less_room }
   if request.previous?.side == winner { return :kept_previous }
   if request.parent?.side == winner { :followed_parent } else { :less_preferred }
 }
@@ -180,18 +181,23 @@ fn random_request(edit rng: random.Rng) -> Request {
     clips.push(Rect.at(rng.below(8) - 4, rng.below(8) - 4, 4 + rng.below(12), 4 + rng.below(12)))
   }
 
+  // Now and then a box has collapsed, so that the visible area is a line or a point.
+  if rng.below(10) == 0 {
+    clips.push(Rect.at(rng.below(8), rng.below(8), 6 * rng.below(2), 6 * rng.below(2)))
+  }
+
   for _ in 0..rng.below(7) { sides.push(random_side(edit rng)) }
   arrow = ArrowSize { width: rng.below(4), length: rng.below(2) }
   Request {
     anchor: Rect.at(rng.below(14) - 3, rng.below(14) - 3, rng.below(6), rng.below(6)),
-    size: Extent { width: 1 + rng.below(11), height: 1 + rng.below(11) },
+    size: Extent { width: rng.below(12), height: rng.below(12) },
     clips,
     sides,
     align: Align.all[rng.below(3)],
     gap: rng.below(2),
     arrow: if rng.below(4) == 0 { none } else { arrow },
     corner_radius: rng.below(3),
-    min_size: Extent { width: 1 + rng.below(4), height: 1 + rng.below(4) },
+    min_size: Extent { width: rng.below(5), height: rng.below(5) },
     previous: maybe_placement(edit rng),
     parent: maybe_placement(edit rng),
   }

@@ -48,3 +48,14 @@ test "a panel that hasn't been measured yet can be placed" {
   placement = place(Request { ..menu_at(300, 300), size: Extent { width: 0, height: 0 } })
   expect placement.rect == Rect.at(340, 320, 0, 0) and not placement.is_shrunk
 }
+
+test "a panel with no width still flips to keep its height" {
+  placement = place(Request { ..long_list_at(570), size: Extent { width: 0, height: 500 } })
+  expect placement.rect == Rect.at(340, 70, 0, 500)
+  expect placement.rejections.any(each => each.side == :bottom and each.reason == :less_room)
+}
+
+test "a shrunk panel with no width shows nothing anywhere, so it takes its preferred side" {
+  placement = place(Request { ..long_list_at(570), size: Extent { width: 0, height: 900 } })
+  expect placement.rect == Rect.at(340, 590, 0, 10)
+}
