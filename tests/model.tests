@@ -1,8 +1,11 @@
 // Compares the package with a slow model, which tries every rectangle on a small screen.
-import popover { Align, ArrowSize, Extent, Placement, Reason, Rect, Request, Side }
+import popover {
+  Align, ArrowSize, Extent, NoRoom, Placement, Reason, Rect, Rejection, Request, Side,
+}
 import random
 
 const screen = 10
+const point = Extent { width: 0, height: 0 }
 
 // How much further the panel is from its anchor than the gap and the arrow call for.
 fn extra_gap(request: Request, side: Side, rect: Rect) -> Int {
@@ -24,39 +27,43 @@ fn contains(outer: Rect, inner: Rect) -> Bool {
     and inner.bottom <= outer.bottom
 }
 
-// Whether a panel could be here, ignoring how it lines up with the anchor.
-fn is_allowed(request: Request, side: Side, rect: Rect) -> Bool {
-  extra_gap(request, side, rect) >= 0 and request.clips.all(clip => contains(clip, rect))
-}
-
-fn spots(request: Request, side: Side, size: Extent) -> List<Rect> {
+fn visible_spots(request: Request, size: Extent) -> List<Rect> {
   var found = List<Rect>()
   for x in 0..=screen - size.width {
     for y in 0..=screen - size.height {
       rect = Rect.at(x, y, size.width, size.height)
-      if is_allowed(request, side, rect) { found.push(rect) }
+      if request.clips.all(clip => contains(clip, rect)) { found.push(rect) }
     }
   }
 
   found
 }
 
-fn largest_size(request: Request, side: Side) -> Extent? {
-  if not request.sides.has(side) { return none }
+// Everywhere that a panel could be on this side, ignoring how it lines up with the anchor.
+fn spots(request: Request, side: Side, size: Extent) -> List<Rect> {
+  visible_spots(request, size).filter(rect => extra_gap(request, side, rect) >= 0)
+}
+
+fn largest_size_where(request: Request, fits: fn(Extent) -> Bool) -> Extent? {
   wanted = request.size
   for width in reverse min(request.min_size.width, wanted.width)..=wanted.width {
     for height in reverse min(request.min_size.height, wanted.height)..=wanted.height {
       size = Extent { width, height }
-      if not spots(request, side, size).is_empty() { return size }
+      if fits(size) { return size }
     }
   }
 
   none
 }
 
+fn largest_size(request: Request, side: Side) -> Extent? {
+  if not request.sides.has(side) { return none }
+  largest_size_where(request, size => not spots(request, side, size).is_empty())
+}
+
 // The size that the panel could have if its anchor were out of the way.
 fn unhindered_size(request: Request) -> Extent? {
-  largest_size(Request { ..request, anchor: Rect.at(0, -99, 0, 0), sides: [:bottom] }, :bottom)
+  largest_size_where(request, size => not visible_spots(request, size).is_empty())
 }
 
 fn area(size: Extent) -> Int { size.width * size.height }
@@ -78,13 +85,43 @@ fn expected_winner(request: Request) -> (Side, Extent)? {
   try options.min_by(((side, size)) => rank(request, side, size))
 }
 
-fn expected_reason(request: Request, side: Side, winner: Side, best: Extent) -> Reason {
+// The same, for a panel that may cover its anchor because no side has room.
+fn expected_forced_winner(request: Request) -> (Side, Extent)? {
+  side = try request.sides.min_by(
+    each => (
+      request.previous?.side != each,
+      -area(largest_size(Request { ..request, min_size: point }, each) else point),
+      request.parent?.side != each,
+    )
+  )
+
+  (side, try unhindered_size(request))
+}
+
+fn expected_reason(request: Request, side: Side, winner: (Side, Extent)?) -> Reason {
   if not request.sides.has(side) { return :not_permitted }
   size = largest_size(request, side) else return :no_room
+  (best_side, best) = winner else panic("a side has room, but none has won")
   fits_inside = size != best and size.width <= best.width and size.height <= best.height
   if area(size) < area(best) or fits_inside { return :less_room }
-  if request.previous?.side == winner { return :kept_previous }
-  if request.parent?.side == winner { :followed_parent } else { :less_preferred }
+  if request.previous?.side == best_side { return :kept_previous }
+  if request.parent?.side == best_side { :followed_parent } else { :less_preferred }
+}
+
+// The smallest rectangle around every point that's free on this side.
+fn expected_room(request: Request, side: Side) -> Rect? {
+  points = spots(request, side, point)
+  first = try points.first()
+  last = try points.last()
+  Rect { left: first.left, top: first.top, right: last.right, bottom: last.bottom }
+}
+
+fn expected_rejections(request: Request, winner: (Side, Extent)?) -> List<Rejection> {
+  Side.all.filter(side => winner?.0 != side).map(side => Rejection {
+    side,
+    reason: expected_reason(request, side, winner),
+    room: expected_room(request, side),
+  })
 }
 
 // Where a rectangle starts along a side, its middle, and where it ends.
@@ -140,24 +177,44 @@ fn nearest(request: Request, side: Side, choices: [Rect]) -> Rect? {
 
 fn expect_agreement(request: Request) {
   some((side, size)) = expected_winner(request) else {
-    expect popover.place(request) fails popover.NoRoom { .. }
+    expect_agreement_without_room(request)
     return
   }
 
   placement = popover.place(request)
   choices = spots(request, side, size)
   expect placement.side == side and placement.rect == nearest(request, side, choices)
-  expect placement.is_shrunk == (size != request.size)
-
-  losers = Side.all.filter(other => other != side)
-  expect placement.rejections.map(each => (each.side, each.reason))
-    == losers.map(loser => (loser, expected_reason(request, loser, side, size)))
+  expect placement.is_shrunk == (size != request.size) and not placement.is_forced
+  expect placement.rejections == expected_rejections(request, (side, size))
+  expect popover.place_or_cover(request) == placement
 
   expect placement.arrow?.offset == expected_arrow_offset(request, side, placement.rect)
   if placement.arrow is none {
     // Sliding the panel elsewhere on this side wouldn't have saved the arrow.
     expect choices.all(rect => expected_arrow_offset(request, side, rect) is none)
   }
+}
+
+fn expect_agreement_without_room(request: Request) {
+  no_room = NoRoom { rejections: expected_rejections(request, none) }
+  expect failure_of(() => popover.place(request)) == no_room
+
+  some((side, size)) = expected_forced_winner(request) else {
+    expect failure_of(() => popover.place_or_cover(request)) == no_room
+    return
+  }
+
+  placement = popover.place_or_cover(request)
+  expect placement.side == side
+  expect placement.rect == nearest(request, side, visible_spots(request, size))
+  expect placement.is_shrunk == (size != request.size) and placement.is_forced
+  expect placement.rejections == expected_rejections(request, (side, size))
+  expect placement.arrow is none
+}
+
+fn failure_of(call: fn() -> Placement fails NoRoom) -> NoRoom? {
+  _ = call() catch no_room { return no_room }
+  none
 }
 
 fn random_side(edit rng: random.Rng) -> Side { Side.all[rng.below(4)] }
