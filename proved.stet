@@ -1,47 +1,68 @@
 // The rules in NOTES.md, proved for every request. The claims are in proved/, and the terms that
 // they share are here. All are written from the spec, without calling the code that they judge.
 
-part proved/fitting, proved/sides, proved/arrows, proved/reasons, proved/covering
+part proved/fitting, proved/sides, proved/position, proved/arrows, proved/reasons, proved/covering
 
 import ./choice
 import ./geometry { Extent, Rect, Side }
+import ./layout
 import ./popover { Arrow, Rejection, Request, place, place_or_cover }
 
-spec fn is_visible(request: Request, rect: Rect) -> Bool {
-  every clip in request.clips {
-    clip.left <= rect.left
-      and rect.right <= clip.right
-      and clip.top <= rect.top
-      and rect.bottom <= clip.bottom
-  }
+spec fn width_of(rect: Rect) -> Int { rect.right - rect.left }
+spec fn height_of(rect: Rect) -> Int { rect.bottom - rect.top }
+
+spec fn is_same_size(a: Rect, b: Rect) -> Bool {
+  width_of(a) == width_of(b) and height_of(a) == height_of(b)
 }
 
-// How far `rect` is from the anchor, on one side of it. It's negative if it isn't on that side.
-spec fn clearance(anchor: Rect, side: Side, rect: Rect) -> Int {
-  match side {
+// Where a rectangle starts and ends, along one of its sides.
+spec fn start_of(rect: Rect, side: Side) -> Int {
+  if side is :top | :bottom { rect.left } else { rect.top }
+}
+
+spec fn end_of(rect: Rect, side: Side) -> Int {
+  if side is :top | :bottom { rect.right } else { rect.bottom }
+}
+
+spec fn halfway(from: Int, to: Int) -> Int { (from + to).floor_div(2) }
+
+spec fn contains(outer: Rect, inner: Rect) -> Bool {
+  outer.left <= inner.left
+    and inner.right <= outer.right
+    and outer.top <= inner.top
+    and inner.bottom <= outer.bottom
+}
+
+spec fn is_visible(request: Request, rect: Rect) -> Bool {
+  every clip in request.clips { contains(clip, rect) }
+}
+
+// How much further `rect` is from the anchor, on one side of it, than the gap and the arrow call
+// for. It's negative if `rect` is too close, or isn't on that side.
+spec fn extra_gap(request: Request, side: Side, rect: Rect) -> Int {
+  anchor = request.anchor
+  clearance = match side {
     :top => anchor.top - rect.bottom
     :right => rect.left - anchor.right
     :bottom => rect.top - anchor.bottom
     :left => anchor.left - rect.right
   }
+
+  clearance - request.gap - (request.arrow?.length else 0)
 }
 
 // Whether a panel could go at `rect`, on a permitted side, with space for its gap and arrow.
 spec fn is_free(request: Request, side: Side, rect: Rect) -> Bool {
-  request.sides.has(side)
-    and is_visible(request, rect)
-    and clearance(request.anchor, side, rect) >= request.gap + (request.arrow?.length else 0)
+  request.sides.has(side) and is_visible(request, rect) and extra_gap(request, side, rect) >= 0
 }
 
 spec fn is_whole(request: Request, rect: Rect) -> Bool {
-  rect.right - rect.left == request.size.width and rect.bottom - rect.top == request.size.height
+  width_of(rect) == request.size.width and height_of(rect) == request.size.height
 }
 
 spec fn is_allowed_size(request: Request, rect: Rect) -> Bool {
-  min(request.min_size.width, request.size.width) <= rect.right - rect.left <= request.size.width
-    and min(request.min_size.height, request.size.height)
-      <= rect.bottom - rect.top
-      <= request.size.height
+  min(request.min_size.width, request.size.width) <= width_of(rect) <= request.size.width
+    and min(request.min_size.height, request.size.height) <= height_of(rect) <= request.size.height
 }
 
 spec fn overlaps(a: Rect, b: Rect) -> Bool {

@@ -47,3 +47,18 @@ pub proof fn has_an_arrow_if_it_can(request: Request, side: Side, spot: Rect, ai
 
   claim if place(request).side == side { place(request).arrow is not none }
 }
+
+// `aim` is any other point that the arrow could have aimed at.
+pub proof fn arrow_aims_at_the_middle(request: Request, side: Side, aim: Int) {
+  claim if place(request) returns placement
+      and placement.side == side
+      and is_good_aim(request, side, placement.rect, aim) {
+    start = start_of(placement.rect, side)
+    target = halfway(
+      max(start, start_of(request.anchor, side)),
+      min(end_of(placement.rect, side), end_of(request.anchor, side)),
+    )
+
+    placement.arrow is some(arrow) and (start + arrow.offset - target).abs() <= (aim - target).abs()
+  }
+}
