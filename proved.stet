@@ -15,6 +15,10 @@ spec fn is_same_size(a: Rect, b: Rect) -> Bool {
   width_of(a) == width_of(b) and height_of(a) == height_of(b)
 }
 
+spec fn is_no_larger(a: Rect, b: Rect) -> Bool {
+  width_of(a) <= width_of(b) and height_of(a) <= height_of(b)
+}
+
 // Where a rectangle starts and ends, along one of its sides.
 spec fn start_of(rect: Rect, side: Side) -> Int {
   if side is :top | :bottom { rect.left } else { rect.top }
@@ -63,6 +67,18 @@ spec fn is_whole(request: Request, rect: Rect) -> Bool {
 spec fn is_allowed_size(request: Request, rect: Rect) -> Bool {
   min(request.min_size.width, request.size.width) <= width_of(rect) <= request.size.width
     and min(request.min_size.height, request.size.height) <= height_of(rect) <= request.size.height
+}
+
+// Whether the panel is whole, except in a direction in which it fills the visible area.
+spec fn is_full_size(request: Request, rect: Rect) -> Bool {
+  clips = request.clips
+  fills_width = any clip in clips { clip.left == rect.left }
+    and any clip in clips { clip.right == rect.right }
+  fills_height = any clip in clips { clip.top == rect.top }
+    and any clip in clips { clip.bottom == rect.bottom }
+  is_allowed_size(request, rect)
+    and (width_of(rect) == request.size.width or fills_width)
+    and (height_of(rect) == request.size.height or fills_height)
 }
 
 spec fn overlaps(a: Rect, b: Rect) -> Bool {

@@ -28,3 +28,18 @@ pub proof fn shrinks_as_a_last_resort(request: Request, side: Side, spot: Rect) 
 
   claim is_whole(request, place(request).rect)
 }
+
+// The same, for a panel that's larger than the visible area.
+pub proof fn is_cut_down_no_more_than_it_must_be(request: Request, side: Side, spot: Rect) {
+  require is_free(request, side, spot) and is_full_size(request, spot)
+
+  claim is_same_size(place(request).rect, spot)
+}
+
+pub proof fn is_as_large_as_its_side_allows(request: Request, side: Side, spot: Rect) {
+  require is_free(request, side, spot) and is_allowed_size(request, spot)
+
+  claim if place(request) returns placement and placement.side == side {
+    is_no_larger(spot, placement.rect)
+  }
+}

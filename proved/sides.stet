@@ -4,14 +4,14 @@ part of proved
 
 pub proof fn keeps_its_previous_side(request: Request, side: Side, spot: Rect) {
   require request.previous?.side == side
-  require is_free(request, side, spot) and is_whole(request, spot)
+  require is_free(request, side, spot) and is_full_size(request, spot)
 
   claim place(request).side == side
 }
 
 pub proof fn follows_its_parent(request: Request, side: Side, spot: Rect) {
   require request.parent?.side == side
-  require is_free(request, side, spot) and is_whole(request, spot)
+  require is_free(request, side, spot) and is_full_size(request, spot)
 
   claim place(request).side == side or place(request).side == request.previous?.side
 }
