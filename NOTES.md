@@ -2,6 +2,7 @@
 
 ## Open questions about the spec
 - **Does a side "still fit" if the panel has to shrink there?** We say no, since shrinking is the last resort: the panel leaves its previous side for one where it's whole. If it has to shrink on every side, it stays until another side would show more than twice as much of it. Staying for longer would squeeze a long menu down to a sliver.
+- **When is a panel that's larger than the visible area "whole"?** In choosing its side, we count it as whole once it's cut down to that area. So a menu that's taller than the screen leaves its previous side for one where it gets the screen's full height, however little it gains.
 - **What if no permitted side has room?** `place` fails and says why each side lost. A caller who would rather cover the anchor than show nothing calls `place_or_cover`.
 - **What if the arrow can't both point at the anchor and stay off the corners,** as for a tiny anchor in the corner of the screen? The arrow is left out. The panel doesn't change sides to keep it.
 - **Which wins for a submenu, its previous side or its parent's direction?** Its previous side, since the spec promises that without exception.
@@ -18,6 +19,7 @@
 ## Other rules
 - A panel whose anchor is out of view stays at the nearest edge of the visible area. Its arrow may then stick out of that area, toward the anchor.
 - With no clips, everything is visible. A side that's listed twice counts where it first appears.
+- A shrunk panel with no width or height shows nothing on any side, so the sides tie. A tie goes to the previous side, then the parent's, and then the first in `sides`.
 - A previous side, or a parent's, is ignored if it isn't permitted.
 - The arrow aims at the middle of the stretch where the panel and the anchor face each other, or as near as the corners allow. The anchor's very edge counts as the anchor.
 - A panel that's aligned to the start or end of a small anchor overhangs it, so that the arrow can reach the anchor's middle.

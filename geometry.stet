@@ -44,6 +44,13 @@ internal fn Rect.along(self, side: Side) -> Span {
   }
 }
 
+const everywhere = Rect {
+  left: min_coordinate,
+  top: min_coordinate,
+  right: max_coordinate,
+  bottom: max_coordinate,
+}
+
 // Returns the area that no clip hides, or none if the clips have no point in common.
 internal fn visible_area(clips: [Rect]) -> Rect? {
   claim if result is some(area) { area.is_inside_all(clips) }
@@ -51,13 +58,11 @@ internal fn visible_area(clips: [Rect]) -> Rect? {
     if rect.is_inside_all(clips) { result is some(area) and rect.is_inside(area) }
   }
 
-  var area = Rect {
-    left: min_coordinate,
-    top: min_coordinate,
-    right: max_coordinate,
-    bottom: max_coordinate,
+  claim if result is some(area) {
+    if clips.is_empty() { area == everywhere } else { area.is_bounded_by(clips) }
   }
 
+  var area = everywhere
   for clip in clips { area = try area.intersection(clip) }
   area
 }
@@ -107,4 +112,12 @@ internal spec fn Rect.is_inside(self, outer: Rect) -> Bool {
 
 internal spec fn Rect.is_inside_all(self, clips: [Rect]) -> Bool {
   every clip in clips { @is_inside(clip) }
+}
+
+// Whether each of the rectangle's edges is on the same edge of some clip.
+internal spec fn Rect.is_bounded_by(self, clips: [Rect]) -> Bool {
+  any clip in clips { clip.left == @left }
+    and any clip in clips { clip.top == @top }
+    and any clip in clips { clip.right == @right }
+    and any clip in clips { clip.bottom == @bottom }
 }

@@ -10,6 +10,7 @@ import ./popover { Arrow, Rejection, Request, place, place_or_cover }
 
 spec fn width_of(rect: Rect) -> Int { rect.right - rect.left }
 spec fn height_of(rect: Rect) -> Int { rect.bottom - rect.top }
+spec fn area_of(rect: Rect) -> Int { width_of(rect) * height_of(rect) }
 
 spec fn is_same_size(a: Rect, b: Rect) -> Bool {
   width_of(a) == width_of(b) and height_of(a) == height_of(b)

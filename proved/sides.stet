@@ -16,6 +16,101 @@ pub proof fn follows_its_parent(request: Request, side: Side, spot: Rect) {
   claim place(request).side == side or place(request).side == request.previous?.side
 }
 
+// A panel that's shrunk on its previous side leaves only to be at full size, or to more than
+// double.
+pub proof fn holds_its_side_while_shrunk(request: Request, side: Side, spot: Rect) {
+  require request.previous?.side == side
+  require is_free(request, side, spot) and is_allowed_size(request, spot)
+
+  claim if place(request) returns placement and placement.side != side {
+    is_full_size(request, placement.rect) or area_of(placement.rect) > 2 * area_of(spot)
+  }
+
+  compares_true_areas(request, side, spot)
+  if place(request) returns placement { cut_down_is_full_size(request, placement.rect) }
+}
+
+// No side would show more of the panel, or more than twice as much if it kept its previous side.
+pub proof fn goes_where_most_of_it_shows(request: Request, side: Side, spot: Rect) {
+  require is_free(request, side, spot) and is_allowed_size(request, spot)
+
+  claim if place(request) returns placement {
+    shown = area_of(placement.rect)
+    area_of(spot) <= if request.previous?.side == placement.side { 2 * shown } else { shown }
+  }
+
+  compares_true_areas(request, side, spot)
+}
+
+// A side that would have been as good is passed over only for one that comes before it.
+pub proof fn takes_the_first_of_equal_sides(request: Request, side: Side, spot: Rect) {
+  require is_free(request, side, spot) and is_allowed_size(request, spot)
+
+  claim if place(request) returns placement
+      and placement.side != side
+      and (is_same_size(spot, placement.rect) or area_of(spot) >= area_of(placement.rect) > 0) {
+    comes_before(request, placement.side, side)
+  }
+
+  compares_true_areas(request, side, spot)
+}
+
+// The previous side comes first, then the parent's, and then the rest in the order of `sides`.
+spec fn comes_before(request: Request, a: Side, b: Side) -> Bool {
+  (previous, parent) = (request.previous?.side, request.parent?.side)
+  if previous == a or previous == b { return previous == a }
+  if parent == a or parent == b { return parent == a }
+  request.sides.find(a) is some(first) and request.sides.find(b) is some(later) and first < later
+}
+
+// Ties the areas that the code compares to those of the placed panel, and of any spot on `side`.
+proof fn compares_true_areas(request: Request, side: Side, spot: Rect) {
+  require is_free(request, side, spot) and is_allowed_size(request, spot)
+
+  claim if geometry.visible_area(request.clips) is some(visible)
+      and visible.beside(request.anchor, side, layout.distance(request)) is some(room)
+      and choice.winner(request, visible) is some(best)
+      and place(request) returns placement {
+    (largest, full) = (room.limit(request.size), visible.limit(request.size))
+    area_of(placement.rect) == best.size.area()
+      and 0 <= area_of(spot) <= largest.area() <= full.area()
+      and (largest == full or largest.area() < full.area() or full.area() == 0)
+  }
+
+  if geometry.visible_area(request.clips) is some(visible)
+      and visible.beside(request.anchor, side, layout.distance(request)) is some(room) {
+    (largest, full) = (room.limit(request.size), visible.limit(request.size))
+    area_grows(width_of(spot), height_of(spot), largest.width, largest.height)
+    area_grows(largest.width, largest.height, full.width, full.height)
+    if choice.winner(request, visible) is some(best) and place(request) returns placement {
+      area_grows(
+        width_of(placement.rect),
+        height_of(placement.rect),
+        best.size.width,
+        best.size.height,
+      )
+    }
+  }
+}
+
+proof fn cut_down_is_full_size(request: Request, rect: Rect) {
+  require is_visible(request, rect) and is_allowed_size(request, rect)
+
+  claim if geometry.visible_area(request.clips)?.limit(request.size) is some(full)
+      and width_of(rect) == full.width
+      and height_of(rect) == full.height {
+    is_full_size(request, rect)
+  }
+}
+
+proof fn area_grows(width: Int, height: Int, wider: Int, taller: Int) {
+  require 0 <= width <= wider and 0 <= height <= taller
+
+  claim 0 <= width * height <= wider * taller
+  claim (width * height == wider * taller)
+    == (wider * taller == 0 or (width == wider and height == taller))
+}
+
 // `moved` differs from `request` only in where its anchor is, and in its previous placement.
 pub proof fn moves_no_further_than_its_anchor(request: Request, moved: Request, dx: Int, dy: Int) {
   require moved == Request { ..request, anchor: moved.anchor, previous: moved.previous }

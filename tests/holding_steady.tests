@@ -39,3 +39,16 @@ test "a shrunk panel moves once another side would show more than twice as much"
   expect sides_along(request, [290, 400, 401, 400, 200, 199])
     == [:bottom, :bottom, :top, :top, :top, :bottom]
 }
+
+test "a menu that's taller than the screen keeps a side where it has the screen's full height" {
+  request = Request { ..menu_at(300, 0), size: Extent { width: 200, height: 900 } }
+  previous = place(Request { ..request, sides: [:left] })
+  expect place(Request { ..request, previous }).rect == Rect.at(100, 0, 200, 600)
+}
+
+test "a menu that's taller than the screen moves to get the full height, however little it gains" {
+  request = Request { ..menu_at(300, 0), size: Extent { width: 200, height: 900 } }
+  previous = place(Request { ..request, sides: [:bottom] })
+  expect previous.rect.height() == 580
+  expect place(Request { ..request, previous }).rect == Rect.at(380, 0, 200, 600)
+}
