@@ -111,9 +111,11 @@ proof fn area_grows(width: Int, height: Int, wider: Int, taller: Int) {
     == (wider * taller == 0 or (width == wider and height == taller))
 }
 
-// `moved` differs from `request` only in where its anchor is, and in its previous placement.
+// `moved` differs from `request` only in where its anchor is, and in its previous placement and its
+// parent's, since a submenu's anchor moves when its parent does.
 pub proof fn moves_no_further_than_its_anchor(request: Request, moved: Request, dx: Int, dy: Int) {
-  require moved == Request { ..request, anchor: moved.anchor, previous: moved.previous }
+  require moved
+    == Request { ..request, anchor: moved.anchor, previous: moved.previous, parent: moved.parent }
   require moved.anchor.left == request.anchor.left + dx
     and moved.anchor.right == request.anchor.right + dx
   require moved.anchor.top == request.anchor.top + dy
@@ -122,19 +124,39 @@ pub proof fn moves_no_further_than_its_anchor(request: Request, moved: Request, 
   claim if place(request) returns first
       and place(moved) returns second
       and first.side == second.side {
-    is_within(second.rect.left - first.rect.left, dx)
-      and is_within(second.rect.right - first.rect.right, dx)
-      and is_within(second.rect.top - first.rect.top, dy)
-      and is_within(second.rect.bottom - first.rect.bottom, dy)
+    follows(first.rect, second.rect, dx, dy)
   }
+
+  claim if place_or_cover(request) returns first
+      and place_or_cover(moved) returns second
+      and first.side == second.side
+      and first.is_forced
+      and second.is_forced {
+    follows(first.rect, second.rect, dx, dy)
+  }
+}
+
+spec fn follows(from: Rect, to: Rect, dx: Int, dy: Int) -> Bool {
+  is_within(to.left - from.left, dx)
+    and is_within(to.right - from.right, dx)
+    and is_within(to.top - from.top, dy)
+    and is_within(to.bottom - from.bottom, dy)
 }
 
 // Whether `step` goes the same way as `limit`, and no further.
 spec fn is_within(step: Int, limit: Int) -> Bool { min(0, limit) <= step <= max(0, limit) }
 
-// Feeding a placement back in can't start it flickering.
+// Feeding a placement back in can't start it flickering. Only its reasons may change.
 pub proof fn stays_still_if_nothing_changes(request: Request) {
   claim if place(request) returns first {
-    place(Request { ..request, previous: first }).rect == first.rect
+    looks_the_same(place(Request { ..request, previous: first }), first)
   }
+
+  claim if place_or_cover(request) returns first and first.is_forced {
+    looks_the_same(place_or_cover(Request { ..request, previous: first }), first)
+  }
+}
+
+spec fn looks_the_same(a: Placement, b: Placement) -> Bool {
+  a == Placement { ..b, rejections: a.rejections }
 }

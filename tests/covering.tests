@@ -43,3 +43,11 @@ test "it fails if covering the anchor wouldn't help" {
   expect place_or_cover(Request { ..list, clips: [Rect.at(0, 0, 800, 499)] }) fails NoRoom { .. }
   expect place_or_cover(Request { ..list, sides: [] }) fails NoRoom { .. }
 }
+
+test "a shrunk panel regains its size at the moment that it's forced" {
+  min_size = Extent { width: 200, height: 300 }
+  previous = place_or_cover(Request { ..long_list_at(280), min_size })
+  forced = place_or_cover(Request { ..long_list_at(281), min_size, previous })
+  expect previous.rect == Rect.at(240, 300, 200, 300) and not previous.is_forced
+  expect forced.rect == Rect.at(240, 100, 200, 500) and forced.is_forced
+}
