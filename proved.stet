@@ -3,7 +3,7 @@
 
 part proved/fitting, proved/sides, proved/position, proved/arrows, proved/reasons, proved/covering
 
-import ./choice
+import ./choice { Candidate }
 import ./geometry { Extent, Rect, Side }
 import ./layout
 import ./popover { Arrow, Placement, Rejection, Request, place, place_or_cover }

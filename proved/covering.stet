@@ -10,7 +10,9 @@ pub proof fn covers_as_a_last_resort(request: Request) {
   claim if place_or_cover(request) returns placement {
     is_visible(request, placement.rect)
       and is_allowed_size(request, placement.rect)
+      and placement.is_shrunk == not is_whole(request, placement.rect)
       and request.sides.has(placement.side)
+      and placement.is_forced == not is_free(request, placement.side, placement.rect)
       and (placement.is_forced or not overlaps(placement.rect, request.anchor))
   }
 }
@@ -19,4 +21,67 @@ pub proof fn is_shown_if_it_can_be(request: Request, spot: Rect) {
   require is_visible(request, spot) and is_allowed_size(request, spot) and request.sides.size > 0
 
   claim is_visible(request, place_or_cover(request).rect)
+}
+
+pub proof fn is_forced_at_full_size_with_no_arrow(request: Request) {
+  claim if place_or_cover(request) returns placement and placement.is_forced {
+    is_full_size(request, placement.rect) and placement.arrow is none
+  }
+
+  if place_or_cover(request) returns placement { cut_down_is_full_size(request, placement.rect) }
+}
+
+pub proof fn is_forced_on_its_previous_side(request: Request, side: Side) {
+  require request.previous?.side == side and request.sides.has(side)
+
+  claim if place_or_cover(request) returns placement and placement.is_forced {
+    placement.side == side
+  }
+}
+
+// Otherwise it takes the side that has room for the most of it, or the first of several that tie.
+pub proof fn is_forced_from_the_roomiest_side(request: Request, side: Side, other: Side) {
+  require request.previous?.side != side
+  require request.sides.has(other) and other != side
+
+  claim if place_or_cover(request) returns placement
+      and placement.is_forced
+      and placement.side == side {
+    lead = room_for(request, side) - room_for(request, other)
+    lead > 0 or (lead == 0 and comes_before(request, side, other))
+  }
+
+  if choice.forced_winner(request) is some(best) and best.side == side {
+    measures_true_room(request, best, side)
+    measures_true_room(request, best, other)
+    forced_winner_leads(request, best, other)
+  }
+}
+
+// How much of the panel would show on this side, if it could shrink without limit. This can rely on
+// `place`, by `is_placed_if_there_is_room` and `is_as_large_as_its_side_allows`.
+spec fn room_for(request: Request, side: Side) -> Int {
+  opaque
+  unlimited = Request { ..request, sides: [side], min_size: Extent { width: 0, height: 0 } }
+  if place(unlimited) returns placement { area_of(placement.rect) } else { 0 }
+}
+
+// The same area, as the code measures it.
+spec fn measured_room(request: Request, best: Candidate, side: Side) -> Int {
+  best.room.beside(request.anchor, side, layout.distance(request))?.limit(best.size).area() else 0
+}
+
+proof fn measures_true_room(request: Request, best: Candidate, side: Side) {
+  require choice.forced_winner(request) == best
+
+  claim room_for(request, side) == measured_room(request, best, side)
+}
+
+proof fn forced_winner_leads(request: Request, best: Candidate, other: Side) {
+  require choice.forced_winner(request) == best and request.previous?.side != best.side
+  require request.sides.has(other) and other != best.side
+
+  spec lead = measured_room(request, best, best.side) - measured_room(request, best, other)
+
+  claim lead > 0 or (lead == 0 and comes_before(request, best.side, other))
 }
