@@ -6,7 +6,7 @@ part proved/fitting, proved/sides, proved/position, proved/arrows, proved/reason
 import ./choice { Candidate }
 import ./geometry { Extent, Rect, Side }
 import ./layout
-import ./popover { Arrow, Placement, Rejection, Request, place, place_or_cover }
+import ./popover { Arrow, Placement, Reason, Rejection, Request, place, place_or_cover }
 
 spec fn width_of(rect: Rect) -> Int { rect.right - rect.left }
 spec fn height_of(rect: Rect) -> Int { rect.bottom - rect.top }
