@@ -2,6 +2,7 @@
 // they share are here. All are written from the spec, without calling the code that they judge.
 
 part proved/fitting, proved/sides, proved/position, proved/arrows, proved/reasons, proved/covering
+part proved/requests
 
 import ./choice { Candidate }
 import ./geometry { Extent, Rect, Side }

@@ -50,6 +50,22 @@ test "a caller can tell when the anchor has scrolled away" {
   expect not menu_at(each(-81, 801), 300).is_anchor_in_view()
 }
 
+test "an anchor is in view only if one part of it is inside every clip" {
+  // The anchor runs from 300 to 380, so it meets each of these clips.
+  clips = [Rect.at(0, 0, 800, 600), Rect.at(0, 0, 320, 600)]
+  menu = menu_at(300, 300)
+  expect Request { ..menu, clips: clips + [Rect.at(320, 0, 400, 600)] }.is_anchor_in_view()
+  expect not Request { ..menu, clips: clips + [Rect.at(321, 0, 400, 600)] }.is_anchor_in_view()
+}
+
+test "any one clip can hide the anchor, and with no clips it's in view" {
+  (screen, box) = (Rect.at(0, 0, 800, 600), Rect.at(0, 0, 800, 299))
+  menu = menu_at(300, 300)
+  expect not Request { ..menu, clips: [screen, box] }.is_anchor_in_view()
+  expect not Request { ..menu, clips: [box, screen] }.is_anchor_in_view()
+  expect Request { ..menu, clips: [] }.is_anchor_in_view()
+}
+
 test "a context menu opens at the pointer" {
   request = Request { ..menu_at(0, 0), anchor: Rect.at(50, 590, 0, 0), align: :start }
   expect place(request).rect == Rect.at(50, 490, 200, 100)

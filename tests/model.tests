@@ -264,3 +264,12 @@ test "it agrees with a search of every rectangle" (seed: u64) {
   var rng = random.new(seed)
   for _ in 0..20 { expect_agreement(random_request(edit rng)) }
 }
+
+test "an anchor is in view if a search finds a visible point of it" (seed: u64) {
+  var rng = random.new(seed)
+  for _ in 0..20 {
+    request = random_request(edit rng)
+    expect request.is_anchor_in_view()
+      == visible_spots(request, point).any(spot => contains(request.anchor, spot))
+  }
+}
