@@ -27,8 +27,6 @@ pub proof fn is_forced_at_full_size_with_no_arrow(request: Request) {
   claim if place_or_cover(request) returns placement and placement.is_forced {
     is_full_size(request, placement.rect) and placement.arrow is none
   }
-
-  if place_or_cover(request) returns placement { cut_down_is_full_size(request, placement.rect) }
 }
 
 pub proof fn is_forced_on_its_previous_side(request: Request, side: Side) {

@@ -82,14 +82,6 @@ proof fn compares_true_areas(request: Request, side: Side, spot: Rect) {
     (largest, full) = (room.limit(request.size), visible.limit(request.size))
     area_grows(width_of(spot), height_of(spot), largest.width, largest.height)
     area_grows(largest.width, largest.height, full.width, full.height)
-    if choice.winner(request, visible) is some(best) and place(request) returns placement {
-      area_grows(
-        width_of(placement.rect),
-        height_of(placement.rect),
-        best.size.width,
-        best.size.height,
-      )
-    }
   }
 }
 
