@@ -66,18 +66,41 @@ Coordinates are 32-bit whole numbers, with y growing downward. If yours are frac
 2. If there are none, it shrinks, on the side where the most of it shows. Its previous side counts double, so that it doesn't flicker.
 
 ## What's proved
-These hold for every request to `place` (proved.stet).
+These hold for every request. The claims are in proved/, and their terms are in proved.stet. A panel is at *full size* if it's whole, or only cut down to the visible area.
+
+**Size** (fitting.stet)
 - If any permitted side has room, the panel is placed on a permitted side, wholly inside every clip, and at least the gap away from its anchor.
-- It's whole if it could be whole on any permitted side. It's never larger than `size`, nor shrunk below `min_size`.
-- It keeps its previous side while it fits there whole. Unless it stays on its previous side, a submenu takes its parent's side if it fits there whole.
-- If the anchor moves and the panel stays on one side, none of its edges moves further than the anchor did, or the other way. Passing a placement back as `previous`, with nothing else changed, gives the same rectangle.
-- An arrow points at the anchor and stays off the corners. It's left out only if no position on the panel's side would allow one.
-- Each other side is listed once, and what its reason says is true.
+- It's whole if it could be whole on any permitted side, and at full size if it could be that. Otherwise it's as large as its side allows. It's never larger than `size`, nor shrunk below `min_size`.
+
+**Side** (sides.stet)
+- It keeps its previous side while it fits there at full size. Unless it stays on its previous side, a submenu takes its parent's side if it fits there at full size.
+- If it can shrink to fit its previous side, it leaves only to be at full size, or to show more than twice as much.
+- No permitted side with room would show more of it, or more than twice as much if it kept its previous side.
+- Of sides where it would be the same size, it takes its previous side, or else its parent's, or else the first in `sides`.
+- If the anchor moves and the panel stays on one side, none of its edges moves further than the anchor did, or the other way. That leaves out the step in which `place_or_cover` starts or stops forcing it, when it can jump.
+- Passing a placement back as `previous`, with nothing else changed, gives the same rectangle, side, arrow and flags.
+
+**Position and arrow** (position.stet, arrows.stet)
+- If any of the anchor is in view, a panel that isn't forced faces it, if only at a corner, and stands off by exactly the gap plus the arrow's length.
+- No other spot in view is nearer to that distance, or to the alignment that was asked for. That holds for a forced panel too, and for an anchor that's out of view.
+- An arrow points at the anchor and stays off the corners, as near as it can to the middle of where the two face each other. Unless the panel is forced, it's left out only if no position on the panel's side would allow one.
+
+**Reasons** (reasons.stet)
+- Each side that lost is listed once, with the first reason that's true of it, and exactly the room that it had. That holds for a `NoRoom` and a forced panel too.
+
+**With no room** (covering.stet)
 - `place_or_cover` gives the same answer whenever `place` succeeds. If any side is permitted and the visible area can hold `min_size`, it succeeds, with the panel inside every clip.
-- Both calls always finish, and never panic.
+- A forced panel says so, is at full size, and has no arrow. It keeps its previous side if that's permitted, and otherwise takes the permitted side that has room for the most of it.
+
+**Other calls** (requests.stet)
+- `is_anchor_in_view` is true exactly when some point of the anchor is inside every clip, counting their edges.
+- A `Request.submenu` opens to the left if its parent did, and otherwise to the right, whenever it fits against its row there at full size. It's then level with the row, unless that would put part of it out of view.
+
+It's also proved that `place` and `place_or_cover` always finish, and never panic (popover.stet).
 
 ## What's only tested
-- Which side a shrunk panel takes, and which reason is given when several are true, are compared with a search of every rectangle on a small screen (tests/model.tests).
-- Examples cover alignment, the exact gap, where on the anchor the arrow aims, a rejection's `room`, the reasons in a `NoRoom`, where a forced panel goes, `Request.submenu`, `is_anchor_in_view`, and calls from JavaScript and Python.
+- Examples cover the wording of messages, a request's defaults, and how a cascade made by `Request.submenu` turns around at the screen's edge.
+- That rejections come clockwise from the top is checked by tests/model.tests. It compares both placing calls and `is_anchor_in_view` with a search of every rectangle on a small screen, as a second opinion on the claims.
+- The proofs stop at the Stet code. Calls from JavaScript and Python are tried by test/hosts.sh.
 
 A rectangle's edges are checked at run time as it's made: they have to be in order and fit in 32 bits. Breaking that is a panic in Stet, and an `InvalidArgument` in another language.

@@ -1,5 +1,6 @@
-// The rules in NOTES.md, proved for every request. The claims are in proved/, and the terms that
-// they share are here. All are written from the spec, without calling the code that they judge.
+// The rules in NOTES.md, proved for every request. Each is a `pub proof fn` in proved/, and the
+// terms that they share are here. They're worded from the spec, and use none of the package's
+// helpers. Only the steps and lemmas that prove them do.
 
 part proved/fitting, proved/sides, proved/position, proved/arrows, proved/reasons, proved/covering
 part proved/requests
