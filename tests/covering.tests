@@ -1,4 +1,4 @@
-import popover { ArrowSize, Extent, NoRoom, Rect, Request, place, place_or_cover }
+import popover { ArrowSize, Extent, NoRoom, Rect, Request, Side, place, place_or_cover }
 import ./helpers { long_list_at, menu_at }
 
 // This list mustn't shrink, and in the middle of the screen it has room on neither side.
@@ -50,4 +50,42 @@ test "a shrunk panel regains its size at the moment that it's forced" {
   forced = place_or_cover(Request { ..long_list_at(281), min_size, previous })
   expect previous.rect == Rect.at(240, 300, 200, 300) and not previous.is_forced
   expect forced.rect == Rect.at(240, 100, 200, 500) and forced.is_forced
+}
+
+test "a forced panel uses the space for its gap and arrow before it covers its anchor" {
+  // There's 34 above the anchor, which holds the panel but not the 12 between them as well.
+  size = Extent { width: 300, height: 30 }
+  request = Request {
+    anchor: Rect.at(0, 34, 560, 566),
+    size,
+    min_size: size,
+    clips: [Rect.at(0, 0, 800, 600)],
+    sides: [:top, :right],
+    gap: 6,
+    arrow: ArrowSize { width: 12, length: 6 },
+  }
+
+  placement = place_or_cover(request)
+  expect placement.rect == Rect.at(130, 0, 300, 30) and placement.is_forced
+}
+
+test "a one-line hint takes the only row that its anchor leaves free" {
+  request = Request {
+    anchor: Rect.at(0, 1, 80, 23),
+    size: Extent { width: 20, height: 1 },
+    clips: [Rect.at(0, 0, 80, 24)],
+    gap: 1,
+  }
+
+  expect place_or_cover(request).rect == Rect.at(30, 0, 20, 1)
+}
+
+test "a forced panel leaves its previous side to uncover its anchor, and doesn't flicker back" {
+  var previous = place_or_cover(rigid_list_at(280)), sides = List<Side>()
+  for y in [499, 500, 499, 500] {
+    previous = place_or_cover(Request { ..rigid_list_at(y), gap: 6, previous })
+    sides.push(previous.side)
+  }
+
+  expect sides == [:bottom, :top, :top, :top]
 }
