@@ -44,18 +44,20 @@ spec fn is_visible(request: Request, rect: Rect) -> Bool {
   every clip in request.clips { contains(clip, rect) }
 }
 
-// How much further `rect` is from the anchor, on one side of it, than the gap and the arrow call
-// for. It's negative if `rect` is too close, or isn't on that side.
-spec fn extra_gap(request: Request, side: Side, rect: Rect) -> Int {
+// How far `rect` is from the anchor, on one side of it. It's negative if `rect` isn't on that side.
+spec fn clearance(request: Request, side: Side, rect: Rect) -> Int {
   anchor = request.anchor
-  clearance = match side {
+  match side {
     :top => anchor.top - rect.bottom
     :right => rect.left - anchor.right
     :bottom => rect.top - anchor.bottom
     :left => anchor.left - rect.right
   }
+}
 
-  clearance - request.gap - (request.arrow?.length else 0)
+// How much further that is than the gap and the arrow call for. It's negative if it's too close.
+spec fn extra_gap(request: Request, side: Side, rect: Rect) -> Int {
+  clearance(request, side, rect) - request.gap - (request.arrow?.length else 0)
 }
 
 // Whether a panel could go at `rect`, on a permitted side, with space for its gap and arrow.

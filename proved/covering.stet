@@ -23,6 +23,16 @@ pub proof fn is_shown_if_it_can_be(request: Request, spot: Rect) {
   claim is_visible(request, place_or_cover(request).rect)
 }
 
+// `spot` is any place on a permitted side that's off the anchor, however close to it.
+pub proof fn stays_off_its_anchor_if_it_can(request: Request, side: Side, spot: Rect) {
+  require request.sides.has(side) and clearance(request, side, spot) >= 0
+  require is_visible(request, spot) and is_full_size(request, spot)
+
+  claim place_or_cover(request) returns placement
+    and not overlaps(placement.rect, request.anchor)
+    and clearance(request, placement.side, placement.rect) >= 0
+}
+
 pub proof fn is_forced_at_full_size_with_no_arrow(request: Request) {
   claim if place_or_cover(request) returns placement and placement.is_forced {
     is_full_size(request, placement.rect) and placement.arrow is none
