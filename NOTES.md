@@ -18,6 +18,7 @@
 6. I'm told why each other side lost, and the reason is true.
 7. While its anchor is in view and a side has room, my panel is right next to the anchor. It slides no further than it must to stay in view.
 8. If my panel is shrunk, it's as large as its side allows.
+9. Even a forced panel doesn't cover its anchor if a permitted side could hold it without its gap and arrow.
 
 ## Other rules
 - A panel whose anchor is out of view stays at the nearest edge of the visible area. Its arrow may then stick out of that area, toward the anchor.
@@ -27,7 +28,6 @@
 - The arrow aims at the middle of the stretch where the panel and the anchor face each other, or as near as the corners allow. The anchor's very edge counts as the anchor.
 - A panel that's aligned to the start or end of a small anchor overhangs it, so that the arrow can reach the anchor's middle.
 - The arrow's length is kept clear even when the arrow is left out, so that the panel doesn't jump.
-- A forced panel has no arrow. It keeps its previous side, or else slides in from the side that has room for the most of it.
 - A middle that falls between two coordinates is rounded toward the left or the top.
 - A rejection gives its side's room even if that side isn't permitted. The room may have no width or height.
 - A `min_size` that's larger than `size` doesn't make the panel grow.

@@ -42,7 +42,7 @@ For JavaScript, build the package with `stet build --lib js popover.stet -o dist
 | Call | What it does |
 |-|-|
 | `place(request)` | Returns a `Placement`. If no permitted side has room even for `min_size`, it fails with `NoRoom`, which says why each side lost. |
-| `place_or_cover(request)` | The same, but with no room it slides the panel over its anchor, and sets `is_forced`. It fails only if the visible area can't hold `min_size`, or `sides` is empty. |
+| `place_or_cover(request)` | The same, but with no room it slides the panel toward or over its anchor, and sets `is_forced`. It fails only if the visible area can't hold `min_size`, or `sides` is empty. |
 | `Request.submenu(parent, row, size, clips)` | Makes the request for a submenu, to the right or left of its row and level with it. |
 | `request.is_anchor_in_view()` | Says when to hide a panel because its anchor has scrolled away. |
 
@@ -90,7 +90,9 @@ These hold for every request. The claims are in proved/, and their terms are in 
 
 **With no room** (covering.stet)
 - `place_or_cover` gives the same answer whenever `place` succeeds. If any side is permitted and the visible area can hold `min_size`, it succeeds, with the panel inside every clip.
-- A forced panel says so, is at full size, and has no arrow. It keeps its previous side if that's permitted, and otherwise takes the permitted side that has room for the most of it.
+- A forced panel says so, is at full size, and has no arrow.
+- It doesn't cover its anchor if a permitted side could hold it at full size by giving up the gap and the arrow's length.
+- Of the sides that could, or of all the permitted sides if none could, it keeps its previous one, or else takes the one that has room for the most of it.
 
 **Other calls** (requests.stet)
 - `is_anchor_in_view` is true exactly when some point of the anchor is inside every clip, counting their edges.

@@ -39,14 +39,15 @@ fn preference(request: Request, side: Side) -> Int {
   -(request.sides.find(side) else request.sides.size)
 }
 
-// Gives the panel the whole visible area, for when no side has room. It starts from its previous
-// side, or else from the one where the least of it would cover the anchor.
+// Gives the panel the whole visible area, for when no side has room. A side where it can stay off
+// the anchor by giving up its gap comes first, then its previous side, and then the roomiest.
 pub fn forced_winner(request: Request) -> Candidate? {
   visible = try geometry.visible_area(request.clips)
   size = try size_in(request, visible)
   permitted = Side.all.filter(side => request.sides.has(side))
   best = try permitted.max_by(
     side => (
+      visible.beside(request.anchor, side, distance: 0)?.can_hold(size) else false,
       request.previous?.side == side,
       room_on(request, visible, side)?.limit(size).area() else 0,
       preference(request, side),

@@ -39,24 +39,39 @@ pub proof fn is_forced_at_full_size_with_no_arrow(request: Request) {
   }
 }
 
-pub proof fn is_forced_on_its_previous_side(request: Request, side: Side) {
+// It leaves that side only to get off its anchor. `spot` is any place in view that it could be.
+pub proof fn is_forced_on_its_previous_side(request: Request, side: Side, spot: Rect) {
   require request.previous?.side == side and request.sides.has(side)
+  require is_visible(request, spot) and is_full_size(request, spot)
 
   claim if place_or_cover(request) returns placement and placement.is_forced {
-    placement.side == side
+    placement.side == side or is_clearer(request, placement, side, spot)
   }
 }
 
+// Whether the placement clears the anchor on its own side, and `spot` doesn't on the other.
+spec fn is_clearer(request: Request, placement: Placement, other: Side, spot: Rect) -> Bool {
+  clearance(request, placement.side, placement.rect) >= 0 and clearance(request, other, spot) < 0
+}
+
 // Otherwise it takes the side that has room for the most of it, or the first of several that tie.
-pub proof fn is_forced_from_the_roomiest_side(request: Request, side: Side, other: Side) {
+pub proof fn is_forced_from_the_roomiest_side(
+  request: Request,
+  side: Side,
+  other: Side,
+  spot: Rect,
+) {
   require request.previous?.side != side
   require request.sides.has(other) and other != side
+  require is_visible(request, spot) and is_full_size(request, spot)
 
   claim if place_or_cover(request) returns placement
       and placement.is_forced
       and placement.side == side {
     lead = room_for(request, side) - room_for(request, other)
-    lead > 0 or (lead == 0 and comes_before(request, side, other))
+    is_clearer(request, placement, other, spot)
+      or lead > 0
+      or (lead == 0 and comes_before(request, side, other))
   }
 
   if choice.forced_winner(request) is some(best) and best.side == side {
@@ -85,11 +100,18 @@ proof fn measures_true_room(request: Request, best: Candidate, side: Side) {
   claim room_for(request, side) == measured_room(request, best, side)
 }
 
+// Whether the code finds that the panel can stay off its anchor on this side.
+spec fn can_clear(request: Request, best: Candidate, side: Side) -> Bool {
+  best.room.beside(request.anchor, side, distance: 0)?.can_hold(best.size) else false
+}
+
 proof fn forced_winner_leads(request: Request, best: Candidate, other: Side) {
   require choice.forced_winner(request) == best and request.previous?.side != best.side
   require request.sides.has(other) and other != best.side
 
   spec lead = measured_room(request, best, best.side) - measured_room(request, best, other)
 
-  claim lead > 0 or (lead == 0 and comes_before(request, best.side, other))
+  claim (can_clear(request, best, best.side) and not can_clear(request, best, other))
+    or lead > 0
+    or (lead == 0 and comes_before(request, best.side, other))
 }

@@ -87,15 +87,17 @@ fn expected_winner(request: Request) -> (Side, Extent)? {
 
 // The same, for a panel that may cover its anchor because no side has room.
 fn expected_forced_winner(request: Request) -> (Side, Extent)? {
+  size = try unhindered_size(request)
   side = try request.sides.min_by(
     each => (
+      spots(Request { ..request, gap: 0, arrow: none }, each, size).is_empty(),
       request.previous?.side != each,
       -area(largest_size(Request { ..request, min_size: point }, each) else point),
       request.parent?.side != each,
     )
   )
 
-  (side, try unhindered_size(request))
+  (side, size)
 }
 
 fn expected_reason(request: Request, side: Side, winner: (Side, Extent)?) -> Reason {
