@@ -1,12 +1,16 @@
 # Notes
 
 ## Open questions about the spec
+- **How small is too small to read, if the caller doesn't say?** `min_size` is 1 by 1, in `Request.submenu` too. So beside a 300-wide menu on a 320-wide screen, a submenu is 10 wide, even from `place_or_cover`. A larger default, such as half of `size`, would prevent that, but `place` would fail more often.
 - **Does a side "still fit" if the panel has to shrink there?** We say no, since shrinking is the last resort: the panel leaves its previous side for one where it's whole. If it has to shrink on every side, it stays until another side would show more than twice as much of it. Staying for longer would squeeze a long menu down to a sliver.
 - **When is a panel that's larger than the visible area "whole"?** In choosing its side, we count it as whole once it's cut down to that area. So a menu that's taller than the screen leaves its previous side for one where it gets the screen's full height, however little it gains.
 - **What if no permitted side has room?** `place` fails and says why each side lost. A caller who would rather cover the anchor than show nothing calls `place_or_cover`.
 - **How large is a panel that covers its anchor?** As large as the visible area allows. So a panel that has shrunk to `min_size` jumps back to its full size when its side stops fitting and it's forced. Staying at `min_size` would be steadier, but that's 1 by 1 unless the caller sets it.
 - **What if the arrow can't both point at the anchor and stay off the corners,** as for a tiny anchor in the corner of the screen? The arrow is left out. The panel doesn't change sides to keep it.
 - **Which wins for a submenu, its previous side or its parent's direction?** Its previous side, since the spec promises that without exception.
+- **Is a dropdown's "down" a direction for its submenu to follow?** Yes, if it's permitted. So a submenu that lists `:bottom` as its last resort opens there, over its parent's other rows, even with room on the right. It could follow only left and right instead.
+- **Does a submenu that has to shrink follow its parent?** Only in a tie. It turns around for a width of 151 over 150. Its parent's side could count double, as its previous side does.
+- **Is an anchor in view if it only touches the visible area?** Yes, so that a pointer or a caret at the edge is. But then so is a row that has scrolled exactly out of a list, or one at the top of a collapsed box. An anchor that has an area could be required to show some of it.
 - **Are coordinates fractional?** No. They're 32-bit whole numbers in a unit that the caller chooses, so that "wholly inside" is exact.
 
 ## Rules that must always hold

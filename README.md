@@ -54,7 +54,7 @@ For JavaScript, build the package with `stet build --lib js popover.stet -o dist
 | `align` | `:center` | Or `:start` or `:end`, to line up the left or top edges, or the right or bottom ones. |
 | `gap` | 0 | The space between the anchor and the panel, or its arrow's tip. |
 | `arrow`, `corner_radius` | none, 0 | The arrow's width and length, and the radius of the corners that it stays off. |
-| `min_size` | 1 by 1 | The smallest that the panel can be read at. Set it to `size` to forbid shrinking. |
+| `min_size` | 1 by 1 | The smallest that the panel can be read at. With the default it can shrink to a sliver, so set this, on a submenu's request too. Set it to `size` to forbid shrinking. |
 | `previous`, `parent` | none | This panel's last placement, and its parent menu's. |
 
 A `Placement` has the panel's `rect` and `side`, `is_shrunk`, `is_forced`, the `arrow` (its `offset` along the edge and its `tip`), and `rejections`, with a reason and the free room for each of the other three sides.

@@ -66,6 +66,10 @@ test "any one clip can hide the anchor, and with no clips it's in view" {
   expect Request { ..menu, clips: [] }.is_anchor_in_view()
 }
 
+test "an anchor that touches a collapsed box counts as in view" {
+  expect Request { ..menu_at(300, 300), clips: [Rect.at(0, 300, 800, 0)] }.is_anchor_in_view()
+}
+
 test "a context menu opens at the pointer" {
   request = Request { ..menu_at(0, 0), anchor: Rect.at(50, 590, 0, 0), align: :start }
   expect place(request).rect == Rect.at(50, 490, 200, 100)

@@ -1,4 +1,4 @@
-import popover { Extent, Placement, Rect, Request, Side, place }
+import popover { Extent, Placement, Rect, Request, Side, place, place_or_cover }
 import ./helpers { menu_at }
 
 // A submenu of the second row of its parent.
@@ -37,4 +37,27 @@ test "an open submenu keeps its side when its parent turns around" {
 test "a submenu that's taller than the screen still follows its parent" {
   request = Request { ..submenu_of(opened_on(:left)), size: Extent { width: 200, height: 900 } }
   expect place(request).rect == Rect.at(20, 0, 200, 600)
+}
+
+test "on a narrow screen, a submenu is a sliver unless it's given a smallest size" {
+  size = Extent { width: 200, height: 100 }
+  phone = Rect.at(0, 0, 320, 600)
+  request = Request.submenu(opened_on(:bottom), Rect.at(10, 100, 300, 20), size, [phone])
+  expect place_or_cover(request).rect == Rect.at(310, 100, 10, 100)
+  expect place_or_cover(Request { ..request, min_size: size }).rect == Rect.at(120, 100, 200, 100)
+}
+
+test "a dropdown's submenu follows it downward if that's permitted, even as its last choice" {
+  request = Request { ..submenu_of(opened_on(:bottom)), sides: [:right, :left, :bottom] }
+  expect place(request).side == :bottom
+}
+
+test "a submenu that has to shrink takes the roomier side over its parent's" {
+  request = Request {
+    ..submenu_of(opened_on(:right)),
+    anchor: Rect.at(151, 100, 200, 20),
+    clips: [Rect.at(0, 0, 501, 600)],
+  }
+
+  expect place(request).rect == Rect.at(0, 100, 151, 100)
 }
