@@ -51,7 +51,7 @@ For JavaScript, build the package with `stet build --lib js popover.stet -o dist
 | `anchor`, `size` | | The anchor's rectangle, and the size that the panel would like. |
 | `clips` | | The regions that clip the panel. The visible area is what they all have in common. For a margin, pass a smaller one. |
 | `sides` | bottom, top, right, left | The permitted sides, most preferred first. |
-| `align` | `:center` | Or `:start` or `:end`, to line up the left or top edges, or the right or bottom ones. |
+| `align` | `:center` | Or `:start` or `:end`, to line up the left or top edges, or the right or bottom ones. If an arrow is asked for, the panel overhangs a small anchor so that the arrow can reach its middle. |
 | `gap` | 0 | The space between the anchor and the panel, or its arrow's tip. |
 | `arrow`, `corner_radius` | none, 0 | The arrow's width and length, and the radius of the corners that it stays off. |
 | `min_size` | 1 by 1 | The smallest that the panel can be read at. With the default it can shrink to a sliver, so set this, on a submenu's request too. Set it to `size` to forbid shrinking. |
@@ -77,12 +77,12 @@ These hold for every request. The claims are in proved/, and their terms are in 
 - If it can shrink to fit its previous side, it leaves only to be at full size, or to show more than twice as much.
 - No permitted side with room would show more of it, or more than twice as much if it kept its previous side.
 - Of sides where it would be the same size, it takes its previous side, or else its parent's, or else the first in `sides`.
-- If the anchor moves and the panel stays on one side, none of its edges moves further than the anchor did, or the other way. That leaves out the step in which `place_or_cover` starts or stops forcing it, when it can jump.
+- If the anchor moves without changing size, the clips stay put, and the panel stays on one side, none of its edges moves further than the anchor did, or the other way. That leaves out the step in which `place_or_cover` starts or stops forcing it, when it can jump.
 - Passing a placement back as `previous`, with nothing else changed, gives the same rectangle, side, arrow and flags.
 
 **Position and arrow** (position.stet, arrows.stet)
 - If any of the anchor is in view, a panel that isn't forced faces it, if only at a corner, and stands off by exactly the gap plus the arrow's length.
-- No other spot in view is nearer to that distance, or to the alignment that was asked for. That holds for a forced panel too, and for an anchor that's out of view.
+- No other spot in view is nearer to that distance, or to the alignment that was asked for, with any overhang for the arrow. That holds for a forced panel too, and for an anchor that's out of view.
 - An arrow points at the anchor and stays off the corners, as near as it can to the middle of where the two face each other. Unless the panel is forced, it's left out only if no position on the panel's side would allow one.
 
 **Reasons** (reasons.stet)
@@ -105,4 +105,4 @@ It's also proved that `place` and `place_or_cover` always finish, and never pani
 - That rejections come clockwise from the top is checked by tests/model.tests. It compares both placing calls and `is_anchor_in_view` with a search of every rectangle on a small screen, as a second opinion on the claims.
 - The proofs stop at the Stet code. Calls from JavaScript and Python are tried by test/hosts.sh.
 
-A rectangle's edges are checked at run time as it's made: they have to be in order and fit in 32 bits. Breaking that is a panic in Stet, and an `InvalidArgument` in another language.
+A rectangle's edges are checked at run time: they have to be in order and fit in 32 bits. Making one that breaks that is a panic in Stet, and passing one in from another language is an `InvalidArgument`.
