@@ -1,4 +1,4 @@
-import popover { Extent, Placement, Rect, Request, Side, place, place_or_cover }
+import popover { Extent, Length, Placement, Rect, Request, Side, place, place_or_cover }
 import ./helpers { menu_at }
 
 // A submenu of the second row of its parent.
@@ -8,6 +8,15 @@ fn submenu_of(parent: Placement) -> Request {
 }
 
 fn opened_on(side: Side) -> Placement { place(Request { ..menu_at(420, 300), sides: [side] }) }
+
+fn submenu_on(screen: Rect, row: Rect, width: Length, height: Length) -> Request {
+  Request.submenu(opened_on(:bottom), row, Extent { width, height }, [screen])
+}
+
+// There's only 10 to spare on each side of this submenu's row.
+fn phone_submenu(width: Length, height: Length) -> Request {
+  submenu_on(Rect.at(0, 0, 320, 600), Rect.at(10, 100, 300, 20), width, height)
+}
 
 test "a dropdown's submenu opens to the right, level with its row" {
   expect place(submenu_of(opened_on(:bottom))).rect == Rect.at(560, 340, 200, 100)
@@ -39,12 +48,40 @@ test "a submenu that's taller than the screen still follows its parent" {
   expect place(request).rect == Rect.at(20, 0, 200, 600)
 }
 
-test "on a narrow screen, a submenu is a sliver unless it's given a smallest size" {
-  size = Extent { width: 200, height: 100 }
-  phone = Rect.at(0, 0, 320, 600)
-  request = Request.submenu(opened_on(:bottom), Rect.at(10, 100, 300, 20), size, [phone])
-  expect place_or_cover(request).rect == Rect.at(310, 100, 10, 100)
-  expect place_or_cover(Request { ..request, min_size: size }).rect == Rect.at(120, 100, 200, 100)
+test "a submenu that's too wide for both sides overlaps its parent" {
+  request = phone_submenu(200, 100)
+  message = "{place(request).rect}" catch no_room { "{no_room}" }
+  expect message
+    == "can't place the panel (top: not permitted, right: no room, bottom: not permitted, left: no room)"
+
+  placement = place_or_cover(request)
+  expect placement.rect == Rect.at(120, 100, 200, 100) and placement.side == :right
+  expect placement.is_forced and not placement.is_shrunk
+}
+
+test "a submenu overlaps its parent from the roomier side" {
+  placement =
+    place_or_cover(submenu_on(Rect.at(0, 0, 375, 667), Rect.at(60, 200, 280, 40), 240, 200))
+  expect placement.rect == Rect.at(0, 200, 240, 200) and placement.side == :left
+  expect placement.is_forced and not placement.is_shrunk
+}
+
+test "a submenu that's larger than the screen fills it" {
+  placement = place_or_cover(phone_submenu(400, 900))
+  expect placement.rect == Rect.at(0, 0, 320, 600) and placement.side == :right
+  expect placement.is_forced and placement.is_shrunk
+}
+
+test "a submenu that's only too tall is shortened, and not forced" {
+  placement = place(submenu_on(Rect.at(0, 0, 800, 600), Rect.at(300, 100, 200, 20), 200, 900))
+  expect placement.rect == Rect.at(500, 0, 200, 600) and placement.side == :right
+  expect placement.is_shrunk and not placement.is_forced
+}
+
+test "a caller can still let a submenu be narrowed" {
+  request = Request { ..phone_submenu(200, 100), min_size: Extent { width: 1, height: 1 } }
+  expect place(request).rect == Rect.at(310, 100, 10, 100)
+  expect place_or_cover(request) == place(request)
 }
 
 test "a dropdown's submenu follows it downward if that's permitted, even as its last choice" {
