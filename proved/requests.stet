@@ -27,3 +27,24 @@ pub proof fn submenu_opens_beside_its_row(
     place(request).side == onward and if spot.top == row.top { place(request).rect == spot }
   }
 }
+
+// The caller may change the rest of the request, such as its sides, gap or previous placement.
+// `spot` is any place in view.
+pub proof fn submenu_is_narrowed_only_by_the_visible_area(
+  parent: Placement,
+  row: Rect,
+  request: Request,
+  spot: Rect,
+) {
+  require request.min_size == Request.submenu(parent, row, request.size, request.clips).min_size
+  require is_visible(request, spot)
+
+  claim if place_or_cover(request) returns placement {
+    width_of(placement.rect) >= min(request.size.width, width_of(spot))
+  }
+
+  // Nor does it keep its width by refusing to open.
+  claim if width_of(spot) > 0 and height_of(spot) > 0 and request.sides.size > 0 {
+    place_or_cover(request) returns _
+  }
+}
