@@ -1,7 +1,6 @@
 # Notes
 
 ## Open questions about the spec
-- **How small is too small to read, if the caller doesn't say?** `min_size` is 1 by 1, in `Request.submenu` too. So beside a 300-wide menu on a 320-wide screen, a submenu is 10 wide, even from `place_or_cover`. A larger default, such as half of `size`, would prevent that, but `place` would fail more often.
 - **Does a side "still fit" if the panel has to shrink there?** We say no, since shrinking is the last resort: the panel leaves its previous side for one where it's whole. If it has to shrink on every side, it stays until another side would show more than twice as much of it. Staying for longer would squeeze a long menu down to a sliver.
 - **When is a panel that's larger than the visible area "whole"?** In choosing its side, we count it as whole once it's cut down to that area. So a menu that's taller than the screen leaves its previous side for one where it gets the screen's full height, however little it gains.
 - **What if no permitted side has room?** `place` fails and says why each side lost. A caller who would rather cover the anchor than show nothing calls `place_or_cover`.
@@ -23,6 +22,7 @@
 7. While its anchor is in view and a side has room, my panel is right next to the anchor. It slides no further than it must to stay in view.
 8. If my panel is shrunk, it's as large as its side allows.
 9. Even a forced panel doesn't cover its anchor if a permitted side could hold it without its gap and arrow.
+10. Unless I set its smallest size myself, my submenu is narrower than I asked for only when the visible area is.
 
 ## Other rules
 - A panel whose anchor is out of view stays at the nearest edge of the visible area. Its arrow may then stick out of that area, toward the anchor.

@@ -27,9 +27,9 @@ fn main() {
   moved = popover.place(Request { ..request, anchor: Rect.at(700, 300, 80, 20), previous: menu })
   Console.print(moved.side.name)  // top
 
-  // A submenu's anchor is a row of its parent.
+  // A submenu's anchor is a row of its parent. On a narrow screen, it has to overlap that parent.
   row = Rect.at(moved.rect.left, moved.rect.top + 20, 200, 20)
-  submenu = popover.place(Request.submenu(moved, row, request.size, [screen]))
+  submenu = popover.place_or_cover(Request.submenu(moved, row, request.size, [screen]))
   Console.print(submenu.side.name)  // left
 }
 ```
@@ -43,7 +43,7 @@ For JavaScript, build the package with `stet build --lib js popover.stet -o dist
 |-|-|
 | `place(request)` | Returns a `Placement`. If no permitted side has room even for `min_size`, it fails with `NoRoom`, which says why each side lost. |
 | `place_or_cover(request)` | The same, but with no room it slides the panel toward or over its anchor, and sets `is_forced`. It fails only if the visible area can't hold `min_size`, or `sides` is empty. |
-| `Request.submenu(parent, row, size, clips)` | Makes the request for a submenu, to the right or left of its row and level with it. |
+| `Request.submenu(parent, row, size, clips)` | Makes the request for a submenu, to the right or left of its row and level with it. Place it by `place_or_cover`, since `place` fails if neither side is wide enough. |
 | `request.is_anchor_in_view()` | Says when to hide a panel because its anchor has scrolled away. |
 
 | A `Request` has | Default | Meaning |
@@ -54,8 +54,10 @@ For JavaScript, build the package with `stet build --lib js popover.stet -o dist
 | `align` | `:center` | Or `:start` or `:end`, to line up the left or top edges, or the right or bottom ones. If an arrow is asked for, the panel overhangs a small anchor so that the arrow can reach its middle. |
 | `gap` | 0 | The space between the anchor and the panel, or its arrow's tip. |
 | `arrow`, `corner_radius` | none, 0 | The arrow's width and length, and the radius of the corners that it stays off. |
-| `min_size` | 1 by 1 | The smallest that the panel can be read at. With the default it can shrink to a sliver, so set this, on a submenu's request too. Set it to `size` to forbid shrinking. |
+| `min_size` | 1 by 1 | The smallest that the panel can be read at. With the default it can shrink to a sliver, so set this. Set it to `size` to forbid shrinking. |
 | `previous`, `parent` | none | This panel's last placement, and its parent menu's. |
+
+Narrowing a menu cuts off its labels, so `Request.submenu` sets `min_size` for you. Its width is the submenu's own, or the visible area's if that's less, and at least 1. Its height is 1. You can still set another. If the submenu's size or clips change, call `Request.submenu` again, so that its `min_size` follows them.
 
 A `Placement` has the panel's `rect` and `side`, `is_shrunk`, `is_forced`, the `arrow` (its `offset` along the edge and its `tip`), and `rejections`, with a reason and the free room for each of the other three sides.
 
@@ -97,11 +99,12 @@ These hold for every request. The claims are in proved/, and their terms are in 
 **Other calls** (requests.stet)
 - `is_anchor_in_view` is true exactly when some point of the anchor is inside every clip, counting their edges.
 - A `Request.submenu` opens to the left if its parent did, and otherwise to the right, whenever it fits against its row there at full size. It's then level with the row, unless that would put part of it out of view.
+- With the `min_size` that `Request.submenu` gives for its size and clips, a submenu is narrower than `size` only if the visible area is, and then it's as wide as that. `place_or_cover` places it whenever a side is permitted and the visible area has width and height.
 
 It's also proved that `place` and `place_or_cover` always finish, and never panic (popover.stet).
 
 ## What's only tested
-- Examples cover the wording of messages, a request's defaults, and how a cascade made by `Request.submenu` turns around at the screen's edge.
+- Examples cover the wording of messages, a request's defaults, a submenu's exact `min_size`, and how a cascade made by `Request.submenu` turns around at the screen's edge.
 - That rejections come clockwise from the top is checked by tests/model.tests. It compares both placing calls and `is_anchor_in_view` with a search of every rectangle on a small screen, as a second opinion on the claims.
 - The proofs stop at the Stet code. Calls from JavaScript and Python are tried by test/hosts.sh.
 

@@ -46,14 +46,17 @@ pub data Request {
 }
 
 // Makes the request for a submenu that opens level with a row of its parent. It prefers the right,
-// unless the parent opened to the left.
+// unless the parent opened to the left. Narrowing a menu cuts off its labels, so only the visible
+// area may do that. Place it by `place_or_cover`, since neither side may be wide enough.
 export fn Request.submenu(
   take parent: Placement,
   row: Rect,
   size: Extent,
   clips: [Rect],
 ) -> Request {
-  Request { anchor: row, size, clips, sides: [:right, :left], align: :start, parent }
+  width = geometry.visible_area(clips)?.limit(size).width else 0
+  min_size = Extent { width: max(width, 1), height: 1 }
+  Request { anchor: row, size, clips, sides: [:right, :left], align: :start, min_size, parent }
 }
 
 // Whether any of the anchor is in the visible area, or touches it. A panel stays in view when its

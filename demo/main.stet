@@ -57,7 +57,7 @@ fn show_cascade() {
   canvas.draw(menu, "File")
   for label in ["Export", "Picture", "Format"] {
     row = Rect.at(menu.rect.left, menu.rect.top + 2, menu.rect.width(), 1)
-    menu = popover.place(Request.submenu(menu, row, size, [screen]))
+    menu = popover.place_or_cover(Request.submenu(menu, row, size, [screen]))
     canvas.draw(menu, label)
   }
 

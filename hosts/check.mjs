@@ -11,7 +11,8 @@ assert.deepEqual(menu.arrow, { offset: 140, tip: { x: 740, y: 550 } });
 
 // A placement can be passed back as it came.
 assert.equal(place({ ...request, anchor: Rect.at(700, 300, 80, 20), previous: menu }).side, "top");
-assert.equal(place(Request.submenu(menu, Rect.at(600, 464, 200, 20), size, [screen])).side, "left");
+const row = Rect.at(600, 464, 200, 20);
+assert.equal(placeOrCover(Request.submenu(menu, row, size, [screen])).side, "left");
 
 assert.throws(() => place({ ...request, sides: [] }), NoRoom);
 for (const wrong of [{ left: 0.5 }, { left: NaN }, { right: 2 ** 31 }, { right: 0 }]) {
@@ -29,3 +30,4 @@ const clips = Array(1_000_000).fill(screen);
 const sides = [...Array(500_000).fill("bottom"), ...Array(500_000).fill("top")];
 assert.equal(place({ ...request, clips, sides }).side, "top");
 assert.equal(placeOrCover({ ...request, anchor: screen, clips, sides }).side, "bottom");
+assert.equal(placeOrCover(Request.submenu(menu, row, size, clips)).side, "left");

@@ -78,6 +78,23 @@ test "a submenu that's only too tall is shortened, and not forced" {
   expect placement.is_shrunk and not placement.is_forced
 }
 
+test "a submenu's smallest width is its own or the visible area's, and at least 1" {
+  screen = Rect.at(0, 0, 320, 600)
+  cases: List<(Length, List<Rect>, Length)> = [
+    (200, [screen], 200),
+    (400, [screen], 320),
+    (400, [], 400),
+    (200, [screen, Rect.at(170, 0, 320, 600)], 150),
+    (0, [screen], 1),
+    (200, [screen, Rect.at(320, 0, 320, 600)], 1),
+    (200, [screen, Rect.at(321, 0, 320, 600)], 1),
+  ]
+
+  (width, clips, smallest) = each(cases)
+  request = Request.submenu(opened_on(:bottom), screen, Extent { width, height: 100 }, clips)
+  expect request.min_size == Extent { width: smallest, height: 1 }
+}
+
 test "a caller can still let a submenu be narrowed" {
   request = Request { ..phone_submenu(200, 100), min_size: Extent { width: 1, height: 1 } }
   expect place(request).rect == Rect.at(310, 100, 10, 100)
@@ -89,11 +106,12 @@ test "a dropdown's submenu follows it downward if that's permitted, even as its 
   expect place(request).side == :bottom
 }
 
-test "a submenu that has to shrink takes the roomier side over its parent's" {
+test "a submenu that's allowed to shrink takes the roomier side over its parent's" {
   request = Request {
     ..submenu_of(opened_on(:right)),
     anchor: Rect.at(151, 100, 200, 20),
     clips: [Rect.at(0, 0, 501, 600)],
+    min_size: Extent { width: 1, height: 1 },
   }
 
   expect place(request).rect == Rect.at(0, 100, 151, 100)
