@@ -2,10 +2,23 @@
 
 part of proved
 
-// It isn't enough for the anchor to meet each clip somewhere. One part has to be in all of them.
+// It isn't enough for the anchor to meet each clip somewhere. One part has to be in all of them,
+// with some width if the anchor has any, and some height if the anchor has any.
 pub proof fn knows_when_its_anchor_is_in_view(request: Request) {
-  claim request.is_anchor_in_view() == any point: Rect {
-    is_visible(request, point) and contains(request.anchor, point)
+  claim request.is_anchor_in_view() == any piece: Rect {
+    is_visible(request, piece)
+      and contains(request.anchor, piece)
+      and (width_of(piece) > 0) == (width_of(request.anchor) > 0)
+      and (height_of(piece) > 0) == (height_of(request.anchor) > 0)
+  }
+}
+
+// So a tooltip isn't left up for a row that can't be seen, nor hidden for one that can.
+pub proof fn is_in_view_exactly_while_some_area_shows(request: Request) {
+  require area_of(request.anchor) > 0
+
+  claim request.is_anchor_in_view() == any piece: Rect {
+    is_visible(request, piece) and contains(request.anchor, piece) and area_of(piece) > 0
   }
 }
 

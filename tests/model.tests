@@ -267,11 +267,13 @@ test "it agrees with a search of every rectangle" (seed: u64) {
   for _ in 0..20 { expect_agreement(random_request(edit rng)) }
 }
 
-test "an anchor is in view if a search finds a visible point of it" (seed: u64) {
+test "an anchor is in view if a search finds a visible speck of it" (seed: u64) {
   var rng = random.new(seed)
   for _ in 0..20 {
     request = random_request(edit rng)
+    anchor = request.anchor
+    speck = Extent { width: min(anchor.width(), 1), height: min(anchor.height(), 1) }
     expect request.is_anchor_in_view()
-      == visible_spots(request, point).any(spot => contains(request.anchor, spot))
+      == visible_spots(request, speck).any(spot => contains(anchor, spot))
   }
 }
