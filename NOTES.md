@@ -9,7 +9,6 @@
 - **Which wins for a submenu, its previous side or its parent's direction?** Its previous side, since the spec promises that without exception.
 - **Is a dropdown's "down" a direction for its submenu to follow?** Yes, if it's permitted. So a submenu that lists `:bottom` as its last resort opens there, over its parent's other rows, even with room on the right. It could follow only left and right instead.
 - **Does a submenu that has to shrink follow its parent?** Only in a tie. It turns around for a width of 151 over 150. Its parent's side could count double, as its previous side does.
-- **Is an anchor in view if it only touches the visible area?** Yes, so that a pointer or a caret at the edge is. But then so is a row that has scrolled exactly out of a list, or one at the top of a collapsed box. An anchor that has an area could be required to show some of it.
 - **Are coordinates fractional?** No. They're 32-bit whole numbers in a unit that the caller chooses, so that "wholly inside" is exact.
 
 ## Rules that must always hold
@@ -19,10 +18,11 @@
 4. My submenu opens in its parent's direction if it fits there, unless that would break rule 3.
 5. The arrow points at the anchor and stays off the rounded corners.
 6. I'm told why each other side lost, and the reason is true.
-7. While its anchor is in view and a side has room, my panel is right next to the anchor. It slides no further than it must to stay in view.
+7. While its anchor is in the visible area or touches it, and a side has room, my panel is right next to the anchor. It slides no further than it must to stay in view.
 8. If my panel is shrunk, it's as large as its side allows.
 9. Even a forced panel doesn't cover its anchor if a permitted side could hold it without its gap and arrow.
 10. Unless I set its smallest size myself, my submenu is narrower than I asked for only when the visible area is.
+11. An anchor that has width and height is in view exactly when some of its area shows.
 
 ## Other rules
 - A panel whose anchor is out of view stays at the nearest edge of the visible area. Its arrow may then stick out of that area, toward the anchor.

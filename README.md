@@ -44,7 +44,7 @@ For JavaScript, build the package with `stet build --lib js popover.stet -o dist
 | `place(request)` | Returns a `Placement`. If no permitted side has room even for `min_size`, it fails with `NoRoom`, which says why each side lost. |
 | `place_or_cover(request)` | The same, but with no room it slides the panel toward or over its anchor, and sets `is_forced`. It fails only if the visible area can't hold `min_size`, or `sides` is empty. |
 | `Request.submenu(parent, row, size, clips)` | Makes the request for a submenu, to the right or left of its row and level with it. Place it by `place_or_cover`, since `place` fails if neither side is wide enough. |
-| `request.is_anchor_in_view()` | Says when to hide a panel because its anchor has scrolled away. |
+| `request.is_anchor_in_view()` | Says when to hide a panel because its anchor has scrolled away. A row that only touches the visible area isn't in view, but a pointer or a caret on its edge is. |
 
 | A `Request` has | Default | Meaning |
 |-|-|-|
@@ -83,7 +83,7 @@ These hold for every request. The claims are in proved/, and their terms are in 
 - Passing a placement back as `previous`, with nothing else changed, gives the same rectangle, side, arrow and flags.
 
 **Position and arrow** (position.stet, arrows.stet)
-- If any of the anchor is in view, a panel that isn't forced faces it, if only at a corner, and stands off by exactly the gap plus the arrow's length.
+- If any of the anchor is in the visible area, or only touches it, a panel that isn't forced faces it, if only at a corner, and stands off by exactly the gap plus the arrow's length.
 - No other spot in view is nearer to that distance, or to the alignment that was asked for, with any overhang for the arrow. That holds for a forced panel too, and for an anchor that's out of view.
 - An arrow points at the anchor and stays off the corners, as near as it can to the middle of where the two face each other. Unless the panel is forced, it's left out only if no position on the panel's side would allow one.
 
@@ -97,7 +97,7 @@ These hold for every request. The claims are in proved/, and their terms are in 
 - Of the sides that could, or of all the permitted sides if none could, it keeps its previous one, or else takes the one that has room for the most of it.
 
 **Other calls** (requests.stet)
-- `is_anchor_in_view` is true exactly when some point of the anchor is inside every clip, counting their edges.
+- `is_anchor_in_view` is true exactly when one piece of the anchor is inside every clip, with some width if the anchor has width, and some height if it has height. In a direction in which the anchor has no length, touching counts. So an anchor that has both is in view exactly when some of its area shows.
 - A `Request.submenu` opens to the left if its parent did, and otherwise to the right, whenever it fits against its row there at full size. It's then level with the row, unless that would put part of it out of view.
 - With the `min_size` that `Request.submenu` gives for its size and clips, a submenu is narrower than `size` only if the visible area is, and then it's as wide as that. `place_or_cover` places it whenever a side is permitted and the visible area has width and height.
 

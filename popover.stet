@@ -59,10 +59,12 @@ export fn Request.submenu(
   Request { anchor: row, size, clips, sides: [:right, :left], align: :start, min_size, parent }
 }
 
-// Whether any of the anchor is in the visible area, or touches it. A panel stays in view when its
-// anchor doesn't, so use this to hide one whose anchor has scrolled away.
+// Whether some of the anchor shows. In a direction in which it has no length, as with a pointer or
+// a caret, touching the visible area is enough. A panel stays in view when its anchor doesn't, so
+// use this to hide one whose anchor has scrolled away.
 export fn Request.is_anchor_in_view(self) -> Bool {
-  geometry.visible_area(@clips + [@anchor]) is not none
+  shown = geometry.visible_area(@clips + [@anchor]) else return false
+  (shown.width() > 0 or @anchor.width() == 0) and (shown.height() > 0 or @anchor.height() == 0)
 }
 
 pub data Placement {

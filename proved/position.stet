@@ -2,7 +2,7 @@
 
 part of proved
 
-// If any point of the anchor is in view, the panel is exactly the gap away, and faces it.
+// If the anchor even touches the visible area, the panel is exactly the gap away, and faces it.
 pub proof fn is_next_to_its_anchor(request: Request, point: Rect) {
   require is_visible(request, point) and contains(request.anchor, point)
 
