@@ -1,9 +1,5 @@
-import popover { NoRoom, Placement, Reason, Rect, Request, Side, place }
-import ./helpers { long_list_at, menu_at }
-
-fn reasons(placement: Placement) -> List<(Side, Reason)> {
-  placement.rejections.map(each => (each.side, each.reason))
-}
+import popover { NoRoom, Rect, Request, place }
+import ./helpers { long_list_at, menu_at, reasons }
 
 test "each other side is given its own reason" {
   placement = place(Request { ..menu_at(720, 550), sides: [:right, :bottom, :top, :left] })

@@ -1,5 +1,5 @@
 import popover { Extent, Length, Placement, Rect, Request, Side, place, place_or_cover }
-import ./helpers { menu_at }
+import ./helpers { menu_at, reasons }
 
 // A submenu of the second row of its parent.
 fn submenu_of(parent: Placement) -> Request {
@@ -101,9 +101,31 @@ test "a caller can still let a submenu be narrowed" {
   expect place_or_cover(request) == place(request)
 }
 
-test "a dropdown's submenu follows it downward if that's permitted, even as its last choice" {
-  request = Request { ..submenu_of(opened_on(:bottom)), sides: [:right, :left, :bottom] }
-  expect place(request).side == :bottom
+test "a dropdown's submenu opens beside its row, though it could open downward as a last resort" {
+  placement = place(Request { ..submenu_of(opened_on(:bottom)), sides: [:right, :left, :bottom] })
+  expect placement.rect == Rect.at(560, 340, 200, 100) and placement.side == :right
+  expect reasons(placement)
+    == [(:top, :not_permitted), (:bottom, :less_preferred), (:left, :less_preferred)]
+}
+
+test "a dropdown doesn't break a tie for its forced submenu" {
+  // The row fills the screen, so no side has any room.
+  screen = Rect.at(0, 0, 320, 600)
+  request = Request { ..submenu_on(screen, screen, 200, 100), sides: [:right, :left, :bottom] }
+  expect place_or_cover(request).side == :right and place_or_cover(request).is_forced
+}
+
+test "a submenu that prefers the top or bottom follows its parent up" {
+  request = Request { ..submenu_of(opened_on(:bottom)), parent: opened_on(:top) }
+  placement = place(Request { ..request, sides: [:bottom, :top] })
+  expect placement.rect == Rect.at(360, 240, 200, 100) and placement.side == :top
+  expect reasons(placement).has((:bottom, :followed_parent))
+}
+
+test "a parent on the left is followed, whatever its submenu prefers" {
+  request = Request { ..submenu_of(opened_on(:bottom)), parent: opened_on(:left) }
+  placement = place(Request { ..request, sides: [:bottom, :top, :right, :left] })
+  expect placement.rect == Rect.at(160, 340, 200, 100) and placement.side == :left
 }
 
 test "a submenu that's allowed to shrink takes the roomier side over its parent's" {
