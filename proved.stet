@@ -8,7 +8,7 @@ part proved/requests
 import ./choice { Candidate }
 import ./geometry { Extent, Rect, Side }
 import ./layout
-import ./popover { Arrow, Placement, Reason, Rejection, Request, place, place_or_cover }
+import ./popover { Arrow, NoRoom, Placement, Reason, Rejection, Request, place, place_or_cover }
 
 spec fn width_of(rect: Rect) -> Int { rect.right - rect.left }
 spec fn height_of(rect: Rect) -> Int { rect.bottom - rect.top }
@@ -88,4 +88,11 @@ spec fn is_full_size(request: Request, rect: Rect) -> Bool {
 
 spec fn overlaps(a: Rect, b: Rect) -> Bool {
   a.left < b.right and b.left < a.right and a.top < b.bottom and b.top < a.bottom
+}
+
+// Whether there's a parent on this side that gives the panel a direction. One on the top or bottom
+// does so only for a panel whose first choice is the top or bottom.
+spec fn is_led_to(request: Request, side: Side) -> Bool {
+  request.parent?.side == side
+    and (side is :left | :right or request.sides.first() is some(:top | :bottom))
 }

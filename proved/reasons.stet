@@ -48,7 +48,7 @@ pub proof fn gives_true_reasons(request: Request, loser: Rejection) {
       :not_permitted => not request.sides.has(loser.side)
       :no_room | :less_room => request.sides.has(loser.side)
       :kept_previous => request.previous?.side == placement.side
-      :followed_parent => request.parent?.side == placement.side
+      :followed_parent => is_led_to(request, placement.side)
       :less_preferred => request.sides.find(placement.side) is some(first)
         and request.sides.find(loser.side) is some(later)
         and first < later
@@ -80,7 +80,7 @@ spec fn first_reason(request: Request, placement: Placement, loser: Rejection) -
   if not is_allowed_size(request, largest) { return :no_room }
   if is_smaller(largest, placement.rect) { return :less_room }
   if request.previous?.side == placement.side { return :kept_previous }
-  if request.parent?.side == placement.side { :followed_parent } else { :less_preferred }
+  if is_led_to(request, placement.side) { :followed_parent } else { :less_preferred }
 }
 
 spec fn largest_in(request: Request, room: Rect) -> Rect {

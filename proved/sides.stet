@@ -10,10 +10,31 @@ pub proof fn keeps_its_previous_side(request: Request, side: Side, spot: Rect) {
 }
 
 pub proof fn follows_its_parent(request: Request, side: Side, spot: Rect) {
-  require request.parent?.side == side
+  require is_led_to(request, side)
   require is_free(request, side, spot) and is_full_size(request, spot)
 
   claim place(request).side == side or place(request).side == request.previous?.side
+}
+
+// A dropdown makes no difference to a submenu that would rather open sideways.
+pub proof fn is_not_led_up_or_down_if_it_prefers_sideways(request: Request) {
+  require request.parent?.side is some(:top | :bottom)
+  require request.sides.first() is not some(:top | :bottom)
+
+  spec alone = Request { ..request, parent: none }
+
+  claim answer_from_place(request) == answer_from_place(alone)
+  claim answer_from_cover(request) == answer_from_cover(alone)
+}
+
+type Answer = placed(Placement) | failed(NoRoom)
+
+fn answer_from_place(request: Request) -> Answer {
+  (Answer.placed(place(request))) catch no_room { :failed(no_room) }
+}
+
+fn answer_from_cover(request: Request) -> Answer {
+  (Answer.placed(place_or_cover(request))) catch no_room { :failed(no_room) }
 }
 
 // A panel that's shrunk on its previous side leaves only to be at full size, or to more than
@@ -55,11 +76,11 @@ pub proof fn takes_the_first_of_equal_sides(request: Request, side: Side, spot: 
   compares_true_areas(request, side, spot)
 }
 
-// The previous side comes first, then the parent's, and then the rest in the order of `sides`.
+// The previous side comes first, then the parent's direction, and then the order of `sides`.
 spec fn comes_before(request: Request, a: Side, b: Side) -> Bool {
-  (previous, parent) = (request.previous?.side, request.parent?.side)
+  previous = request.previous?.side
   if previous == a or previous == b { return previous == a }
-  if parent == a or parent == b { return parent == a }
+  if is_led_to(request, a) or is_led_to(request, b) { return is_led_to(request, a) }
   request.sides.find(a) is some(first) and request.sides.find(b) is some(later) and first < later
 }
 

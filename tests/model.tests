@@ -68,6 +68,12 @@ fn unhindered_size(request: Request) -> Extent? {
 
 fn area(size: Extent) -> Int { size.width * size.height }
 
+// The side that the panel's parent leads it to, if any.
+fn direction(request: Request) -> Side? {
+  side = try request.parent?.side
+  if side is :left | :right or request.sides.first() is some(:top | :bottom) { side } else { none }
+}
+
 // The side with the lowest of these wins.
 fn rank(request: Request, side: Side, size: Extent) -> (Bool, Int, Bool, Bool, Int) {
   is_previous = request.previous?.side == side
@@ -75,7 +81,7 @@ fn rank(request: Request, side: Side, size: Extent) -> (Bool, Int, Bool, Bool, I
     size != unhindered_size(request),
     -area(size) * if is_previous { 2 } else { 1 },
     not is_previous,
-    request.parent?.side != side,
+    direction(request) != side,
     request.sides.find(side) else panic("the side isn't permitted"),
   )
 }
@@ -93,7 +99,7 @@ fn expected_forced_winner(request: Request) -> (Side, Extent)? {
       spots(Request { ..request, gap: 0, arrow: none }, each, size).is_empty(),
       request.previous?.side != each,
       -area(largest_size(Request { ..request, min_size: point }, each) else point),
-      request.parent?.side != each,
+      direction(request) != each,
     )
   )
 
@@ -107,7 +113,7 @@ fn expected_reason(request: Request, side: Side, winner: (Side, Extent)?) -> Rea
   fits_inside = size != best and size.width <= best.width and size.height <= best.height
   if area(size) < area(best) or fits_inside { return :less_room }
   if request.previous?.side == best_side { return :kept_previous }
-  if request.parent?.side == best_side { :followed_parent } else { :less_preferred }
+  if direction(request) == best_side { :followed_parent } else { :less_preferred }
 }
 
 // The smallest rectangle around every point that's free on this side.
