@@ -7,7 +7,6 @@
 - **How large is a panel that covers its anchor?** As large as the visible area allows. So a panel that has shrunk to `min_size` jumps back to its full size when its side stops fitting and it's forced. Staying at `min_size` would be steadier, but that's 1 by 1 unless the caller sets it.
 - **What if the arrow can't both point at the anchor and stay off the corners,** as for a tiny anchor in the corner of the screen? The arrow is left out. The panel doesn't change sides to keep it.
 - **Which wins for a submenu, its previous side or its parent's direction?** Its previous side, since the spec promises that without exception.
-- **Is a dropdown's "down" a direction for its submenu to follow?** Yes, if it's permitted. So a submenu that lists `:bottom` as its last resort opens there, over its parent's other rows, even with room on the right. It could follow only left and right instead.
 - **Does a submenu that has to shrink follow its parent?** Only in a tie. It turns around for a width of 151 over 150. Its parent's side could count double, as its previous side does.
 - **Are coordinates fractional?** No. They're 32-bit whole numbers in a unit that the caller chooses, so that "wholly inside" is exact.
 
@@ -15,7 +14,7 @@
 1. If any permitted side has room, my panel is wholly inside the visible area, on a permitted side, and doesn't cover its anchor.
 2. My panel is shrunk only if it fits whole on no permitted side, and never below the smallest size that I allow.
 3. My panel keeps its previous side while that side still fits, and on that side it moves no further than its anchor does.
-4. My submenu opens in its parent's direction if it fits there, unless that would break rule 3.
+4. My submenu opens in its parent's direction if it fits there, unless that would break rule 3. A parent on the top or bottom gives a direction only if the first of my `sides` is the top or bottom.
 5. The arrow points at the anchor and stays off the rounded corners.
 6. I'm told why each other side lost, and the reason is true.
 7. While its anchor is in the visible area or touches it, and a side has room, my panel is right next to the anchor. It slides no further than it must to stay in view.
@@ -23,11 +22,12 @@
 9. Even a forced panel doesn't cover its anchor if a permitted side could hold it without its gap and arrow.
 10. Unless I set its smallest size myself, my submenu is narrower than I asked for only when the visible area is.
 11. An anchor that has width and height is in view exactly when some of its area shows.
+12. A submenu that prefers the left or right, under a parent on the top or bottom, is placed just as it would be with no parent.
 
 ## Other rules
 - A panel whose anchor is out of view stays at the nearest edge of the visible area. Its arrow may then stick out of that area, toward the anchor.
 - With no clips, everything is visible. A side that's listed twice counts where it first appears.
-- A shrunk panel with no width or height shows nothing on any side, so the sides tie. A tie goes to the previous side, then the parent's, and then the first in `sides`.
+- A shrunk panel with no width or height shows nothing on any side, so the sides tie. A tie goes to the previous side, then the parent's direction, and then the first in `sides`.
 - A previous side, or a parent's, is ignored if it isn't permitted.
 - The arrow aims at the middle of the stretch where the panel and the anchor face each other, or as near as the corners allow. The anchor's very edge counts as the anchor.
 - A panel that's aligned to the start or end of a small anchor overhangs it, so that the arrow can reach the anchor's middle.

@@ -67,6 +67,8 @@ Coordinates are 32-bit whole numbers, with y growing downward. If yours are frac
 1. Of the permitted sides where the panel fits whole, it takes its previous side, or else its parent's, or else the first in `sides`. A panel that's larger than the visible area is first cut down to that.
 2. If there are none, it shrinks, on the side where the most of it shows. Its previous side counts double, so that it doesn't flicker.
 
+A parent on the top or bottom gives a direction only if the first of `sides` is the top or bottom. Otherwise it counts as no parent, here and below. So a dropdown's submenu opens beside its row, even if it lists the bottom as a last resort.
+
 ## What's proved
 These hold for every request. The claims are in proved/, and their terms are in proved.stet. A panel is at *full size* if it's whole, or only cut down to the visible area.
 
@@ -76,6 +78,7 @@ These hold for every request. The claims are in proved/, and their terms are in 
 
 **Side** (sides.stet)
 - It keeps its previous side while it fits there at full size. Unless it stays on its previous side, a submenu takes its parent's side if it fits there at full size.
+- Under a parent on the top or bottom, a submenu that prefers the left or right gets the very same answer as with no parent, from both placing calls, reasons and failures included.
 - If it can shrink to fit its previous side, it leaves only to be at full size, or to show more than twice as much.
 - No permitted side with room would show more of it, or more than twice as much if it kept its previous side.
 - Of sides where it would be the same size, it takes its previous side, or else its parent's, or else the first in `sides`.

@@ -35,8 +35,16 @@ fn score(request: Request, visible: Rect?, candidate: Candidate) -> (Bool, Int, 
 // Breaks a tie between permitted sides, in favor of the higher number.
 fn preference(request: Request, side: Side) -> Int {
   if request.previous?.side == side { return 2 }
-  if request.parent?.side == side { return 1 }
+  if parent_direction(request) == side { return 1 }
   -(request.sides.find(side) else request.sides.size)
+}
+
+// Returns the side that the panel's parent leads it to. A parent that dropped down, or up, doesn't
+// lead a submenu that prefers to open sideways, which would then cover that parent's other rows.
+fn parent_direction(request: Request) -> Side? {
+  side = try request.parent?.side
+  first_choice = try request.sides.first()
+  if side is :top | :bottom and first_choice is :left | :right { none } else { side }
 }
 
 // Gives the panel the whole visible area, for when no side has room. A side where it can stay off
@@ -93,7 +101,7 @@ fn reason(request: Request, visible: Rect?, side: Side, winner: Candidate?) -> R
 
   if is_smaller(loser.size, best.size) { return :less_room }
   if request.previous?.side == best.side { return :kept_previous }
-  if request.parent?.side == best.side { return :followed_parent }
+  if parent_direction(request) == best.side { return :followed_parent }
   :less_preferred
 }
 

@@ -42,6 +42,7 @@ pub data Request {
   // Where this panel was last placed, if it's already open. It keeps that side while it can.
   previous: Placement? = none,
   // For a submenu, where its parent menu is. It carries on in the same direction while it can.
+  // A parent on the top or bottom is ignored, unless the first of `sides` is the top or bottom.
   parent: Placement? = none,
 }
 
