@@ -1,19 +1,12 @@
 # Notes
 
 ## Open questions about the spec
-- **Does a side "still fit" if the panel has to shrink there?** We say no, since shrinking is the last resort: the panel leaves its previous side for one where it's whole. If it has to shrink on every side, it stays until another side would show more than twice as much of it. Staying for longer would squeeze a long menu down to a sliver.
-- **When is a panel that's larger than the visible area "whole"?** In choosing its side, we count it as whole once it's cut down to that area. So a menu that's taller than the screen leaves its previous side for one where it gets the screen's full height, however little it gains.
-- **What if no permitted side has room?** `place` fails and says why each side lost. A caller who would rather cover the anchor than show nothing calls `place_or_cover`.
-- **How large is a panel that covers its anchor?** As large as the visible area allows. So a panel that has shrunk to `min_size` jumps back to its full size when its side stops fitting and it's forced. Staying at `min_size` would be steadier, but that's 1 by 1 unless the caller sets it.
-- **What if the arrow can't both point at the anchor and stay off the corners,** as for a tiny anchor in the corner of the screen? The arrow is left out. The panel doesn't change sides to keep it.
-- **Which wins for a submenu, its previous side or its parent's direction?** Its previous side, since the spec promises that without exception.
-- **Does a submenu that has to shrink follow its parent?** Only in a tie. It turns around for a width of 151 over 150. Its parent's side could count double, as its previous side does.
-- **Are coordinates fractional?** No. They're 32-bit whole numbers in a unit that the caller chooses, so that "wholly inside" is exact.
+None.
 
 ## Rules that must always hold
 1. If any permitted side has room, my panel is wholly inside the visible area, on a permitted side, and doesn't cover its anchor.
 2. My panel is shrunk only if it fits whole on no permitted side, and never below the smallest size that I allow.
-3. My panel keeps its previous side while that side still fits, and on that side it moves no further than its anchor does.
+3. My panel keeps its previous side while that side still fits, and on that side it moves no further than its anchor does. A side still fits only if the panel is at full size there, which means whole, or only cut down to the visible area.
 4. My submenu opens in its parent's direction if it fits there, unless that would break rule 3. A parent on the top or bottom gives a direction only if the first of my `sides` is the top or bottom.
 5. The arrow points at the anchor and stays off the rounded corners.
 6. I'm told why each other side lost, and the reason is true.
@@ -26,11 +19,14 @@
 
 ## Other rules
 - A panel whose anchor is out of view stays at the nearest edge of the visible area. Its arrow may then stick out of that area, toward the anchor.
+- A panel that has shrunk to `min_size` jumps back to its full size when it's forced.
 - With no clips, everything is visible. A side that's listed twice counts where it first appears.
 - A shrunk panel with no width or height shows nothing on any side, so the sides tie. A tie goes to the previous side, then the parent's direction, and then the first in `sides`.
+- A submenu that its caller lets shrink follows its parent only in a tie. It turns around for a width of 151 over 150.
 - A previous side, or a parent's, is ignored if it isn't permitted.
 - The arrow aims at the middle of the stretch where the panel and the anchor face each other, or as near as the corners allow. The anchor's very edge counts as the anchor.
 - A panel that's aligned to the start or end of a small anchor overhangs it, so that the arrow can reach the anchor's middle.
+- A panel doesn't change sides to keep its arrow. If the arrow can't both point at the anchor and stay off the corners, it's left out.
 - The arrow's length is kept clear even when the arrow is left out, so that the panel doesn't jump.
 - A middle that falls between two coordinates is rounded toward the left or the top.
 - A rejection gives its side's room even if that side isn't permitted. The room may have no width or height.
