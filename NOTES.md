@@ -18,11 +18,11 @@ None.
 12. A submenu that prefers the left or right, under a parent on the top or bottom, is placed just as it would be with no parent.
 
 ## Other rules
-- A panel whose anchor is out of view stays at the nearest edge of the visible area. Its arrow may then stick out of that area, toward the anchor.
+- A panel whose anchor has left the visible area stays inside it, as near to its usual spot as it can. Its arrow may then stick out of that area, toward the anchor.
 - A panel that has shrunk to `min_size` jumps back to its full size when it's forced.
 - With no clips, everything is visible. A side that's listed twice counts where it first appears.
 - A shrunk panel with no width or height shows nothing on any side, so the sides tie. A tie goes to the previous side, then the parent's direction, and then the first in `sides`.
-- A submenu that its caller lets shrink follows its parent only in a tie. It turns around for a width of 151 over 150.
+- A submenu that its caller lets shrink, and that has to, follows its parent only in a tie. It turns around for a width of 151 over 150.
 - A previous side, or a parent's, is ignored if it isn't permitted.
 - The arrow aims at the middle of the stretch where the panel and the anchor face each other, or as near as the corners allow. The anchor's very edge counts as the anchor.
 - A panel that's aligned to the start or end of a small anchor overhangs it, so that the arrow can reach the anchor's middle.
