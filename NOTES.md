@@ -4,21 +4,27 @@
 None.
 
 ## Rules that must always hold
+With regions to avoid, only a *clear rectangle* counts as room. That's one that covers no region, is inside its side's room, and is of a size that I allow. Its near edge is where it would be with nothing to avoid. If it would face the anchor then, even at a corner, it still does, along at least half that length. A region that holds the whole anchor is ignored everywhere.
+
 1. If any permitted side has room, my panel is wholly inside the visible area, on a permitted side, and doesn't cover its anchor.
 2. My panel is shrunk only if it fits whole on no permitted side, and never below the smallest size that I allow.
-3. My panel keeps its previous side while that side still fits, and on that side it moves no further than its anchor does. A side still fits only if the panel is at full size there, which means whole, or only cut down to the visible area.
+3. My panel keeps its previous side while that side still fits, and on that side it moves no further than its anchor does. A side still fits only if the panel is at full size there, which means whole, or only cut down to the visible area. It may jump in a step where, before or after, its usual rectangle on that side covers a region.
 4. My submenu opens in its parent's direction if it fits there, unless that would break rule 3. A parent on the top or bottom gives a direction only if the first of my `sides` is the top or bottom.
 5. The arrow points at the anchor and stays off the rounded corners.
 6. I'm told why each other side lost, and the reason is true.
-7. While its anchor is in the visible area or touches it, and a side has room, my panel is right next to the anchor. It slides no further than it must to stay in view.
-8. If my panel is shrunk, it's as large as its side allows.
+7. While its anchor is in the visible area or touches it, and a side has room, my panel is right next to the anchor. It slides no further than it must to stay in view and clear at its size.
+8. If my panel is shrunk, it's as large as its side allows: the largest in area, then the widest, then the tallest.
 9. Even a forced panel doesn't cover its anchor if a permitted side could hold it without its gap and arrow.
 10. Unless I set its smallest size myself, my submenu is narrower than I asked for only when the visible area is.
 11. An anchor that has width and height is in view exactly when some of its area shows.
 12. A submenu that prefers the left or right, under a parent on the top or bottom, is placed just as it would be with no parent.
+13. If any permitted side has a clear rectangle, my panel covers no region. Otherwise `place` fails, and `place_or_cover` gives the answer that it would give with nothing to avoid, and tells me exactly which regions that covers.
+14. Regions that my panel wouldn't have covered anyway don't change its rectangle, side or arrow.
+15. Avoiding a region never puts my panel out of view or over its anchor.
+16. Passing a placement back, with nothing else changed, gives the same rectangle, side, arrow and flags.
 
 ## Other rules
-- A panel whose anchor has left the visible area stays inside it, as near to its usual spot as it can. Its arrow may then stick out of that area, toward the anchor.
+- A panel whose anchor has left the visible area stays inside it, as near to its usual spot as it can. Its arrow may then stick out of that area, toward the anchor. If it doesn't face the anchor, it may slide the whole length of its side to be clear.
 - A panel that has shrunk to `min_size` jumps back to its full size when it's forced.
 - With no clips, everything is visible. A side that's listed twice counts where it first appears.
 - A shrunk panel with no width or height shows nothing on any side, so the sides tie. A tie goes to the previous side, then the parent's direction, and then the first in `sides`.
@@ -31,3 +37,6 @@ None.
 - A middle that falls between two coordinates is rounded toward the left or the top.
 - A rejection gives its side's room even if that side isn't permitted. The room may have no width or height.
 - A `min_size` that's larger than `size` doesn't make the panel grow.
+- Half of an odd facing length is rounded up, so a panel that would face 81 of its anchor has to face 41.
+- A panel with no width or height covers nothing. So if `min_size` allows that, the panel shrinks to nothing before it covers a region.
+- A region that's listed twice is reported at both positions.
