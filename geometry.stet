@@ -75,6 +75,16 @@ fn Rect.intersection(self, other: Rect) -> Rect? {
   if left <= right and top <= bottom { Rect { left, top, right, bottom } } else { none }
 }
 
+// Whether the two share some area. Touching doesn't count, and an empty rectangle shares none.
+internal fn Rect.covers(self, other: Rect) -> Bool {
+  max(@left, other.left) < min(@right, other.right)
+    and max(@top, other.top) < min(@bottom, other.bottom)
+}
+
+internal fn Rect.holds(self, inner: Rect) -> Bool {
+  @left <= inner.left and inner.right <= @right and @top <= inner.top and inner.bottom <= @bottom
+}
+
 // Returns the part of this area that's on one side of the anchor, and at least `distance` from it.
 internal fn Rect.beside(self, anchor: Rect, side: Side, distance: Size) -> Rect? {
   var left: Int = @left, top: Int = @top, right: Int = @right, bottom: Int = @bottom

@@ -4,6 +4,7 @@ pub module
 
 must not panic
 
+import ./avoiding
 import ./choice { Candidate }
 import ./geometry
 import ./layout
@@ -44,6 +45,9 @@ pub data Request {
   // For a submenu, where its parent menu is. It carries on in the same direction while it can.
   // A parent on the top or bottom is ignored, unless the first of `sides` is the top or bottom.
   parent: Placement? = none,
+  // The regions to keep the panel off, such as toolbars and other menus. One that holds the whole
+  // anchor is ignored.
+  avoid: List<Rect> = [],
 }
 
 // Makes the request for a submenu that opens level with a row of its parent. It prefers the right,
@@ -81,6 +85,8 @@ pub data Placement {
   arrow: Arrow?,
   // Why the other three sides lost, clockwise from the top.
   rejections: List<Rejection>,
+  // The positions in `avoid` of the regions that the panel covers, from 0 and in order.
+  covered: List<Int> = [],
 }
 
 // An arrow on the edge of the panel that faces the anchor.
@@ -150,7 +156,16 @@ export fn place(request: Request) -> Placement fails NoRoom {
 
   rect = layout.position(request, side, size, room)
   arrow = layout.arrow(request, side, rect)
-  Placement { rect, side, is_shrunk: size != request.size, is_forced: false, arrow, rejections }
+  covered = avoiding.covered(request, rect)
+  Placement {
+    rect,
+    side,
+    is_shrunk: size != request.size,
+    is_forced: false,
+    arrow,
+    rejections,
+    covered,
+  }
 }
 
 // Does the same as `place`, except that when no side has room, it lets the panel cover its anchor.
@@ -161,13 +176,15 @@ export fn place_or_cover(request: Request) -> Placement fails NoRoom {
 
   place(request) catch no_room {
     some(Candidate { side, room, size }) = choice.forced_winner(request) else fail no_room
+    rect = layout.position(request, side, size, room)
     Placement {
-      rect: layout.position(request, side, size, room),
+      rect,
       side,
       is_shrunk: size != request.size,
       is_forced: true,
       arrow: none,
       rejections: no_room.rejections.filter(each => each.side != side),
+      covered: avoiding.covered(request, rect),
     }
   }
 }
