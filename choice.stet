@@ -1,10 +1,11 @@
 // Decides which side of the anchor a panel goes on, and says why the others lost.
 
+import ./avoiding
 import ./geometry { Extent, Rect, Side }
 import ./layout
 import ./popover { Reason, Rejection, Request }
 
-// A permitted side that has room, and the size that the panel would have there.
+// A permitted side that has room, the area that the panel may slide in, and its size there.
 pub data Candidate { side: Side, room: Rect, size: Extent }
 
 pub fn winner(request: Request, visible: Rect?) -> Candidate? {
@@ -66,6 +67,11 @@ pub fn forced_winner(request: Request) -> Candidate? {
 }
 
 fn candidate(request: Request, visible: Rect?, side: Side) -> Candidate? {
+  avoiding.keep_clear(request, try usual_candidate(request, visible, side))
+}
+
+// What the side would offer if there were nothing to avoid.
+fn usual_candidate(request: Request, visible: Rect?, side: Side) -> Candidate? {
   if not request.sides.has(side) { return none }
   room = try room_on(request, visible, side)
   Candidate { side, room, size: try size_in(request, room) }
@@ -78,9 +84,13 @@ fn room_on(request: Request, visible: Rect?, side: Side) -> Rect? {
 // Returns the size that the panel would have in this area, or none if that's too small for it.
 fn size_in(request: Request, area: Rect) -> Extent? {
   size = area.limit(request.size)
+  if is_large_enough(request, size) { size } else { none }
+}
+
+pub fn is_large_enough(request: Request, size: Extent) -> Bool {
   is_wide_enough = size.width >= min(request.min_size.width, request.size.width)
   is_tall_enough = size.height >= min(request.min_size.height, request.size.height)
-  if is_wide_enough and is_tall_enough { size } else { none }
+  is_wide_enough and is_tall_enough
 }
 
 // Says why each side but the winner's lost.
@@ -94,10 +104,11 @@ pub fn rejections(request: Request, visible: Rect?, winner: Candidate?) -> List<
 
 fn reason(request: Request, visible: Rect?, side: Side, winner: Candidate?) -> Reason {
   if not request.sides.has(side) { return :not_permitted }
+  usual = usual_candidate(request, visible, side) else return :no_room
 
-  // If there's no winner, that's because no permitted side has room.
-  best = winner else return :no_room
-  loser = candidate(request, visible, side) else return :no_room
+  // If there's no winner, that's because every side with room is blocked.
+  best = winner else return :blocked
+  loser = avoiding.keep_clear(request, usual) else return :blocked
 
   if is_smaller(loser.size, best.size) { return :less_room }
   if request.previous?.side == best.side { return :kept_previous }

@@ -14,6 +14,10 @@ pub data Extent { width: Length, height: Length }
 
 internal fn Extent.area(self) -> Int { @width * @height }
 
+internal fn Extent.along(self, side: Side) -> Length {
+  if side is :top | :bottom { @width } else { @height }
+}
+
 // Edges lie between pixels, so two rectangles that share an edge don't overlap. A rectangle may be
 // empty, as the one for a mouse pointer or a text caret is.
 pub data Rect { left: Coordinate, top: Coordinate, right: Coordinate, bottom: Coordinate }
@@ -35,6 +39,12 @@ internal data Span { start: Coordinate, end: Coordinate }
 
 // Halving the length, and not the sum, rounds the same way on both sides of zero.
 internal fn Span.middle(self) -> Int { @start + (@end - @start) / 2 }
+
+// Returns how long a stretch the two have in common. That's 0 if they touch, and less if they
+// don't.
+internal fn Span.overlap(self, other: Span) -> Int {
+  min(@end, other.end) - max(@start, other.start)
+}
 
 // Returns the range that runs along one of the rectangle's sides.
 internal fn Rect.along(self, side: Side) -> Span {
@@ -93,6 +103,17 @@ internal fn Rect.beside(self, anchor: Rect, side: Side, distance: Size) -> Rect?
     :right => left = max(left, anchor.right + distance)
     :bottom => top = max(top, anchor.bottom + distance)
     :left => right = min(right, anchor.left - distance)
+  }
+
+  if left <= right and top <= bottom { Rect { left, top, right, bottom } } else { none }
+}
+
+// Returns the part of this area that's between `start` and `end`, along one of its sides.
+internal fn Rect.between(self, side: Side, start: Int, end: Int) -> Rect? {
+  var left: Int = @left, top: Int = @top, right: Int = @right, bottom: Int = @bottom
+  match side {
+    :top | :bottom => (left, right) = (max(left, start), min(right, end))
+    :left | :right => (top, bottom) = (max(top, start), min(bottom, end))
   }
 
   if left <= right and top <= bottom { Rect { left, top, right, bottom } } else { none }

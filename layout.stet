@@ -29,7 +29,7 @@ pub fn position(request: Request, side: Side, size: Extent, area: Rect) -> Rect 
 
 // Returns where a panel of this length starts, along its anchor. It overhangs a small anchor by
 // enough for the arrow to clear the corner and still reach the anchor's middle.
-fn aligned_start(request: Request, anchor: Span, length: Length) -> Int {
+pub fn aligned_start(request: Request, anchor: Span, length: Length) -> Int {
   overhang = if request.arrow is some(size) and 2 * arrow_inset(request, size) <= length {
     arrow_inset(request, size)
   } else {

@@ -110,6 +110,8 @@ pub type Reason =
   | not_permitted
   // It can't hold the panel even at its smallest.
   | no_room
+  // It would have room, but the panel can't be kept off the regions to avoid there.
+  | blocked
   // The panel would be smaller there.
   | less_room
   // The panel stayed on its previous side.
@@ -122,6 +124,7 @@ pub type Reason =
 table explanation(reason: Reason) -> Str {
   :not_permitted   => "not permitted"
   :no_room         => "no room"
+  :blocked         => "blocked by a region to avoid"
   :less_room       => "the panel would be smaller"
   :kept_previous   => "the panel kept its previous side"
   :followed_parent => "the panel followed its parent"
@@ -132,7 +135,7 @@ Rejection is Shown {
   fn text(self) -> Text { "{@side.name}: {explanation(@reason)}" }
 }
 
-// No permitted side has room for the panel, even at its smallest.
+// No permitted side has room for the panel, even at its smallest, that's clear of the regions.
 pub data NoRoom {
   // Why each of the four sides lost, clockwise from the top.
   rejections: List<Rejection>,
@@ -144,7 +147,7 @@ NoRoom is Shown {
   }
 }
 
-// Places the panel inside the visible area, and clear of its anchor.
+// Places the panel inside the visible area, and clear of its anchor and the regions to avoid.
 export fn place(request: Request) -> Placement fails NoRoom {
   claim never panics
   claim terminates
@@ -168,13 +171,19 @@ export fn place(request: Request) -> Placement fails NoRoom {
   }
 }
 
-// Does the same as `place`, except that when no side has room, it lets the panel cover its anchor.
+// Does the same as `place`, except that when no side has room, it lets the panel cover the regions
+// to avoid, or if that wouldn't help, its anchor.
 // It fails only if the visible area can't hold the panel at its smallest, or no side is permitted.
 export fn place_or_cover(request: Request) -> Placement fails NoRoom {
   claim never panics
   claim terminates
 
   place(request) catch no_room {
+    if no_room.rejections.any(each => each.reason == :blocked) {
+      usual = place(Request { ..request, avoid: [] })
+      return Placement { ..usual, covered: avoiding.covered(request, usual.rect) }
+    }
+
     some(Candidate { side, room, size }) = choice.forced_winner(request) else fail no_room
     rect = layout.position(request, side, size, room)
     Placement {

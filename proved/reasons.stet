@@ -46,7 +46,7 @@ pub proof fn gives_true_reasons(request: Request, loser: Rejection) {
   claim if place(request) returns placement and placement.rejections.has(loser) {
     match loser.reason {
       :not_permitted => not request.sides.has(loser.side)
-      :no_room | :less_room => request.sides.has(loser.side)
+      :no_room | :blocked | :less_room => request.sides.has(loser.side)
       :kept_previous => request.previous?.side == placement.side
       :followed_parent => is_led_to(request, placement.side)
       :less_preferred => request.sides.find(placement.side) is some(first)
