@@ -67,6 +67,78 @@ fn unhindered_size(request: Request) -> Extent? {
 }
 
 fn area(size: Extent) -> Int { size.width * size.height }
+fn size_of(rect: Rect) -> Extent { Extent { width: rect.width(), height: rect.height() } }
+
+// Where the panel would be on this side with nothing to avoid.
+fn usual_rect(request: Request, side: Side) -> Rect? {
+  nearest(request, side, spots(request, side, try largest_size(request, side)))
+}
+
+fn has_a_pixel_in_common(a: Rect, b: Rect) -> Bool {
+  for x in a.left..a.right {
+    for y in a.top..a.bottom {
+      if b.left <= x < b.right and b.top <= y < b.bottom { return true }
+    }
+  }
+
+  false
+}
+
+fn expected_covered(request: Request, rect: Rect) -> List<Int> {
+  var found = List<Int>()
+  for at, region in request.avoid {
+    if not contains(region, request.anchor) and has_a_pixel_in_common(rect, region) {
+      found.push(at)
+    }
+  }
+
+  found
+}
+
+// How many points along the side are level with both the panel and its anchor. At a corner, one is.
+fn facing_points(request: Request, side: Side, rect: Rect) -> Int {
+  (start, _, end) = landmarks(rect, side)
+  (from, _, to) = landmarks(request.anchor, side)
+  var count = 0
+  for point_at in start..=end {
+    if from <= point_at <= to { count += 1 }
+  }
+
+  count
+}
+
+// Tries every size at every position, and returns the best that's clear.
+fn clear_rect(request: Request, side: Side) -> Rect? {
+  usual = try usual_rect(request, side)
+  usual_facing = facing_points(request, side, usual) - 1
+  wanted = request.size
+
+  var found = List<Rect>()
+  for width in min(request.min_size.width, wanted.width)..=wanted.width {
+    for height in min(request.min_size.height, wanted.height)..=wanted.height {
+      found.append(spots(request, side, Extent { width, height }).filter(rect => {
+        extra_gap(request, side, rect) == extra_gap(request, side, usual)
+          and (usual_facing < 0 or 2 * (facing_points(request, side, rect) - 1) >= usual_facing)
+          and expected_covered(request, rect).is_empty()
+      }))
+    }
+  }
+
+  try found.min_by(
+    rect => (
+      -area(size_of(rect)),
+      -rect.width(),
+      -rect.height(),
+      slide(request, side, rect).abs(),
+      rect.left + rect.top,
+    )
+  )
+}
+
+fn clear_size(request: Request, side: Side) -> Extent? {
+  if request.avoid.is_empty() { return largest_size(request, side) }
+  size_of(try clear_rect(request, side))
+}
 
 // The side that the panel's parent leads it to, if any.
 fn direction(request: Request) -> Side? {
@@ -87,7 +159,7 @@ fn rank(request: Request, side: Side, size: Extent) -> (Bool, Int, Bool, Bool, I
 }
 
 fn expected_winner(request: Request) -> (Side, Extent)? {
-  options = Side.all.filter_map(side => (side, try largest_size(request, side)))
+  options = Side.all.filter_map(side => (side, try clear_size(request, side)))
   try options.min_by(((side, size)) => rank(request, side, size))
 }
 
@@ -108,7 +180,8 @@ fn expected_forced_winner(request: Request) -> (Side, Extent)? {
 
 fn expected_reason(request: Request, side: Side, winner: (Side, Extent)?) -> Reason {
   if not request.sides.has(side) { return :not_permitted }
-  size = largest_size(request, side) else return :no_room
+  if largest_size(request, side) is none { return :no_room }
+  size = clear_size(request, side) else return :blocked
   (best_side, best) = winner else panic("a side has room, but none has won")
   fits_inside = size != best and size.width <= best.width and size.height <= best.height
   if area(size) < area(best) or fits_inside { return :less_room }
@@ -190,22 +263,33 @@ fn expect_agreement(request: Request) {
   }
 
   placement = popover.place(request)
-  choices = spots(request, side, size)
-  expect placement.side == side and placement.rect == nearest(request, side, choices)
+  expect placement.side == side and placement.rect == clear_rect(request, side)
+  expect placement.covered.is_empty()
   expect placement.is_shrunk == (size != request.size) and not placement.is_forced
   expect placement.rejections == expected_rejections(request, (side, size))
   expect popover.place_or_cover(request) == placement
 
   expect placement.arrow?.offset == expected_arrow_offset(request, side, placement.rect)
-  if placement.arrow is none {
-    // Sliding the panel elsewhere on this side wouldn't have saved the arrow.
-    expect choices.all(rect => expected_arrow_offset(request, side, rect) is none)
+
+  usual = usual_rect(request, side) else panic("the winner has no room")
+  if expected_covered(request, usual).is_empty() {
+    expect placement.rect == usual
+    if placement.arrow is none {
+      // Sliding the panel elsewhere on this side wouldn't have saved the arrow.
+      choices = spots(request, side, size)
+      expect choices.all(rect => expected_arrow_offset(request, side, rect) is none)
+    }
   }
 }
 
 fn expect_agreement_without_room(request: Request) {
   no_room = NoRoom { rejections: expected_rejections(request, none) }
   expect failure_of(() => popover.place(request)) == no_room
+
+  if not request.avoid.is_empty() {
+    expect_regions_are_given_up(request)
+    return
+  }
 
   some((side, size)) = expected_forced_winner(request) else {
     expect failure_of(() => popover.place_or_cover(request)) == no_room
@@ -217,7 +301,20 @@ fn expect_agreement_without_room(request: Request) {
   expect placement.rect == nearest(request, side, visible_spots(request, size))
   expect placement.is_shrunk == (size != request.size) and placement.is_forced
   expect placement.rejections == expected_rejections(request, (side, size))
-  expect placement.arrow is none
+  expect placement.arrow is none and placement.covered.is_empty()
+}
+
+fn expect_regions_are_given_up(request: Request) {
+  plain = Request { ..request, avoid: [] }
+  expect_agreement(plain)
+
+  usual = popover.place_or_cover(plain) catch no_room {
+    expect failure_of(() => popover.place_or_cover(request)) == no_room
+    return
+  }
+
+  expect popover.place_or_cover(request)
+    == Placement { ..usual, covered: expected_covered(request, usual.rect) }
 }
 
 fn failure_of(call: fn() -> Placement fails NoRoom) -> NoRoom? {
@@ -273,10 +370,39 @@ test "it agrees with a search of every rectangle" (seed: u64) {
   for _ in 0..20 { expect_agreement(random_request(edit rng)) }
 }
 
+fn random_regions(edit rng: random.Rng) -> List<Rect> {
+  var regions = List<Rect>()
+  for _ in 0..=rng.below(8) {
+    longest = 2 + rng.below(8)
+    (x, y) = (rng.below(13) - 2, rng.below(13) - 2)
+    regions.push(Rect.at(x, y, rng.below(longest + 1), rng.below(longest + 1)))
+  }
+
+  regions
+}
+
+test "it agrees with a search of every rectangle, with regions to avoid" (seed: u64) {
+  var rng = random.new(seed)
+  for _ in 0..20 {
+    expect_agreement(Request { ..random_request(edit rng), avoid: random_regions(edit rng) })
+  }
+}
+
+test "regions that a panel doesn't cover make no difference to it" (seed: u64) {
+  var rng = random.new(seed)
+  for _ in 0..20 {
+    request = Request { ..random_request(edit rng), avoid: random_regions(edit rng) }
+    before = popover.place_or_cover(request) catch _ { continue }
+    more = random_regions(edit rng).filter(each => not has_a_pixel_in_common(before.rect, each))
+    after = popover.place_or_cover(Request { ..request, avoid: request.avoid + more })
+    expect after == Placement { ..before, rejections: after.rejections }
+  }
+}
+
 test "an anchor is in view if a search finds a visible speck of it" (seed: u64) {
   var rng = random.new(seed)
   for _ in 0..20 {
-    request = random_request(edit rng)
+    request = Request { ..random_request(edit rng), avoid: random_regions(edit rng) }
     anchor = request.anchor
     speck = Extent { width: min(anchor.width(), 1), height: min(anchor.height(), 1) }
     expect request.is_anchor_in_view()
