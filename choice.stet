@@ -1,5 +1,6 @@
 // Decides which side of the anchor a panel goes on, and says why the others lost.
 
+import arrays
 import ./avoiding
 import ./geometry { Extent, Rect, Side }
 import ./layout
@@ -8,16 +9,16 @@ import ./popover { Reason, Rejection, Request }
 // A permitted side that has room, the area that the panel may slide in, and its size there.
 pub data Candidate { side: Side, room: Rect, size: Extent }
 
-pub fn winner(request: Request, visible: Rect?) -> Candidate? {
-  claim if result is some(best) { candidate(request, visible, best.side) == best }
-  claim every side: Side {
-    if candidate(request, visible, side) is some(other) {
-      result is some(best) and score(request, visible, best) >= score(request, visible, other)
-    }
-  }
+// What each side offers, clockwise from the top. Finding that among many regions is most of a
+// call's work, so it's only done once.
+pub type Offers = [Candidate?; 4]
 
-  candidates = Side.all.filter_map(side => candidate(request, visible, side))
-  try candidates.max_by(each => score(request, visible, each))
+pub fn offers(request: Request, visible: Rect?) -> Offers {
+  arrays.map(Side.all, side => candidate(request, visible, side))
+}
+
+pub fn winner(request: Request, visible: Rect?, offered: Offers) -> Candidate? {
+  try offered.filter_map(offer => offer).max_by(each => score(request, visible, each))
 }
 
 // The side with the highest score wins. The parts are compared in order.
@@ -94,21 +95,32 @@ pub fn is_large_enough(request: Request, size: Extent) -> Bool {
 }
 
 // Says why each side but the winner's lost.
-pub fn rejections(request: Request, visible: Rect?, winner: Candidate?) -> List<Rejection> {
+pub fn rejections(
+  request: Request,
+  visible: Rect?,
+  offered: Offers,
+  winner: Candidate?,
+) -> List<Rejection> {
   Side.all.filter(side => winner?.side != side).map(side => Rejection {
     side,
-    reason: reason(request, visible, side, winner),
+    reason: reason(request, visible, side, offered[Int(side)], winner),
     room: room_on(request, visible, side),
   })
 }
 
-fn reason(request: Request, visible: Rect?, side: Side, winner: Candidate?) -> Reason {
+fn reason(
+  request: Request,
+  visible: Rect?,
+  side: Side,
+  offer: Candidate?,
+  winner: Candidate?,
+) -> Reason {
   if not request.sides.has(side) { return :not_permitted }
-  usual = usual_candidate(request, visible, side) else return :no_room
+  if usual_candidate(request, visible, side) is none { return :no_room }
 
   // If there's no winner, that's because every side with room is blocked.
   best = winner else return :blocked
-  loser = avoiding.keep_clear(request, usual) else return :blocked
+  loser = offer else return :blocked
 
   if is_smaller(loser.size, best.size) { return :less_room }
   if request.previous?.side == best.side { return :kept_previous }

@@ -153,8 +153,9 @@ export fn place(request: Request) -> Placement fails NoRoom {
   claim terminates
 
   visible = geometry.visible_area(request.clips)
-  winner = choice.winner(request, visible)
-  rejections = choice.rejections(request, visible, winner)
+  offers = choice.offers(request, visible)
+  winner = choice.winner(request, visible, offers)
+  rejections = choice.rejections(request, visible, offers, winner)
   some(Candidate { side, room, size }) = winner else fail NoRoom { rejections }
 
   rect = layout.position(request, side, size, room)

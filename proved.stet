@@ -96,3 +96,9 @@ spec fn is_led_to(request: Request, side: Side) -> Bool {
   request.parent?.side == side
     and (side is :left | :right or request.sides.first() is some(:top | :bottom))
 }
+
+// The candidate that the code picks. Only steps and lemmas use this.
+spec fn winner_of(request: Request) -> Candidate? {
+  visible = geometry.visible_area(request.clips)
+  choice.winner(request, visible, choice.offers(request, visible))
+}

@@ -25,7 +25,27 @@ const most = 2 ** 31 - 1;
 const huge = place({ anchor: Rect.at(0, 0, 0, 0), size: { width: most, height: most }, clips: [] });
 assert.equal(Rect.height(huge.rect), most);
 
-// The lists have no limit, so the work has to stay linear in their lengths.
+// Regions are avoided, or else reported.
+const dropdown = { ...request, anchor: Rect.at(300, 200, 80, 20), sides: ["bottom"] };
+const slid = place({ ...dropdown, avoid: [Rect.at(420, 280, 60, 60)] });
+assert.deepEqual([slid.rect, slid.covered], [Rect.at(220, 220, 200, 100), []]);
+const walledIn = { ...dropdown, avoid: [Rect.at(0, 0, 9, 9), Rect.at(0, 220, 800, 40)] };
+assert.throws(() => place(walledIn), /bottom: blocked/);
+assert.deepEqual(placeOrCover(walledIn).covered, [1]);
+
+// These specks are the slow case, since each one splits the room on two sides. The quickest of many
+// frames is timed, so that a busy machine doesn't count against it.
+const avoid = Array.from({ length: 200 }, (_, at) => Rect.at(10 + 9 * at, 2000 - 9 * at, 2, 2));
+const large = { width: 4000, height: 4000 };
+const crowded = { anchor: Rect.at(0, 0, 0, 0), size: large, clips: [], avoid };
+const times = Array.from({ length: 100 }, () => {
+  const start = performance.now();
+  assert.deepEqual(placeOrCover(crowded).covered, []);
+  return performance.now() - start;
+});
+assert.ok(Math.min(...times) < 10, `200 regions took ${Math.min(...times)} ms`);
+
+// These lists have no limit, so the work has to stay linear in their lengths.
 const clips = Array(1_000_000).fill(screen);
 const sides = [...Array(500_000).fill("bottom"), ...Array(500_000).fill("top")];
 assert.equal(place({ ...request, clips, sides }).side, "top");

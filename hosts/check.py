@@ -1,4 +1,6 @@
-from stet_popover import Extent, Rect, Request, Side, place
+from timeit import repeat
+
+from stet_popover import Extent, Reason, Rect, Request, Side, place, place_or_cover
 
 request = Request(
     anchor=Rect.at(700, 550, 80, 20),
@@ -8,3 +10,21 @@ request = Request(
 menu = place(request)
 assert menu.side == Side.top
 assert menu.rect == Rect.at(600, 450, 200, 100)
+
+# Regions are avoided, or else reported.
+dropdown = request._replace(anchor=Rect.at(300, 200, 80, 20), sides=[Side.bottom, Side.top])
+below = Rect.at(0, 220, 800, 40)
+flipped = place(dropdown._replace(avoid=[below]))
+assert flipped.side == Side.top and flipped.covered == []
+assert Reason.blocked in [each.reason for each in flipped.rejections]
+assert place_or_cover(dropdown._replace(avoid=[Rect.at(0, 0, 800, 200), below])).covered == [1]
+
+# The same slow case as in check.mjs.
+crowded = Request(
+    anchor=Rect.at(0, 0, 0, 0),
+    size=Extent(width=4000, height=4000),
+    clips=[],
+    avoid=[Rect.at(10 + 9 * at, 2000 - 9 * at, 2, 2) for at in range(200)],
+)
+seconds = min(repeat(lambda: place_or_cover(crowded), number=1, repeat=100))
+assert seconds < 0.010, f"200 regions took {seconds} s"

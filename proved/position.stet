@@ -24,8 +24,7 @@ pub proof fn slides_no_further_than_it_must(request: Request, side: Side, spot: 
       and slide(request, side, placement.rect).abs() <= slide(request, side, spot).abs()
   }
 
-  visible = geometry.visible_area(request.clips)
-  if (choice.winner(request, visible) else choice.forced_winner(request)) is some(best) {
+  if (winner_of(request) else choice.forced_winner(request)) is some(best) {
     slides_least(request, best.side, best.size, best.room, spot)
   }
 }

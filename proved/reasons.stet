@@ -62,7 +62,7 @@ pub proof fn gives_the_first_reason_that_applies(request: Request, loser: Reject
     loser.reason == first_reason(request, placement, loser)
   }
 
-  winner = choice.winner(request, geometry.visible_area(request.clips))
+  winner = winner_of(request)
   if place(request) returns placement and winner is some(best) and loser.room is some(room) {
     compares_true_sizes(
       largest_in(request, room),
@@ -101,7 +101,7 @@ pub proof fn blames_room_only_when_it_is_short(request: Request, loser: Rejectio
   }
 
   // The code compared the largest panel that the side could hold, and `spot` is no larger.
-  winner = choice.winner(request, geometry.visible_area(request.clips))
+  winner = winner_of(request)
   if place(request).rejections.has(loser) and loser.reason == :less_room {
     if winner is some(best) and loser.room is some(room) {
       is_still_smaller(spot, room.limit(request.size), best.size, place(request).rect)

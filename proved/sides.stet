@@ -90,7 +90,7 @@ proof fn compares_true_areas(request: Request, side: Side, spot: Rect) {
 
   claim if geometry.visible_area(request.clips) is some(visible)
       and visible.beside(request.anchor, side, layout.distance(request)) is some(room)
-      and choice.winner(request, visible) is some(best)
+      and winner_of(request) is some(best)
       and place(request) returns placement {
     (largest, full) = (room.limit(request.size), visible.limit(request.size))
     area_of(placement.rect) == best.size.area()
