@@ -1,5 +1,5 @@
 # popover
-Positions tooltips, dropdowns and cascading submenus beside their anchors, and holds them steady while the anchor moves. It flips a panel to another side, slides it along that side, and shrinks it as a last resort. It only does the geometry, so it suits a web page, a canvas, a game or a terminal.
+Positions tooltips, dropdowns and cascading submenus beside their anchors, and holds them steady while the anchor moves. It flips a panel to another side, slides it along that side, and shrinks it as a last resort. It can keep the panel off toolbars, buttons and other panels too. It only does the geometry, so it suits a web page, a canvas, a game or a terminal.
 
 Add it to a Stet program with `stet add PATH/TO/THIS/FOLDER ui/popover`.
 
@@ -34,15 +34,15 @@ fn main() {
 }
 ```
 
-demo/main.stet draws a tooltip, a moving dropdown and a cascade in the terminal. Build it with `stet build demo/main.stet -o tmp/demo`, and run `tmp/demo`.
+demo/main.stet draws a tooltip, a moving dropdown, a cascade and some menus that avoid regions in the terminal. Build it with `stet build demo/main.stet -o tmp/demo`, and run `tmp/demo`.
 
 For JavaScript, build the package with `stet build --lib js popover.stet -o dist/js`, and for Python, with `--lib python`. hosts/ has a caller in each.
 
 ## Calls
 | Call | What it does |
 |-|-|
-| `place(request)` | Returns a `Placement`. If no permitted side has room even for `min_size`, it fails with `NoRoom`, which says why each side lost. |
-| `place_or_cover(request)` | The same, but with no room it slides the panel toward or over its anchor, and sets `is_forced`. It fails only if the visible area can't hold `min_size`, or `sides` is empty. |
+| `place(request)` | Returns a `Placement`. If no permitted side has room even for `min_size`, clear of the regions to avoid, it fails with `NoRoom`, which says why each side lost. |
+| `place_or_cover(request)` | The same, but if only regions are in the way it covers them, and with no room at all it slides the panel toward or over its anchor, and sets `is_forced`. It fails only if the visible area can't hold `min_size`, or `sides` is empty. |
 | `Request.submenu(parent, row, size, clips)` | Makes the request for a submenu, to the right or left of its row and level with it. Place it by `place_or_cover`, since `place` fails if neither side is wide enough. |
 | `request.is_anchor_in_view()` | Says when to hide a panel because its anchor has scrolled away. A row that only touches the visible area isn't in view, but a pointer or a caret on its edge is. |
 
@@ -56,10 +56,11 @@ For JavaScript, build the package with `stet build --lib js popover.stet -o dist
 | `arrow`, `corner_radius` | none, 0 | The arrow's width and length, and the radius of the corners that it stays off. |
 | `min_size` | 1 by 1 | The smallest that the panel can be read at. With the default it can shrink to a sliver, so set this. Set it to `size` to forbid shrinking. |
 | `previous`, `parent` | none | This panel's last placement, and its parent menu's. |
+| `avoid` | none | The regions that the panel should stay off. See [Avoiding regions](#avoiding-regions). |
 
 Narrowing a menu cuts off its labels, so `Request.submenu` sets `min_size` for you. Its width is the submenu's own, or the visible area's if that's less, and at least 1. Its height is 1. You can still set another. If the submenu's size or clips change, call `Request.submenu` again, so that its `min_size` follows them.
 
-A `Placement` has the panel's `rect` and `side`, `is_shrunk`, `is_forced`, the `arrow` (its `offset` along the edge and its `tip`), and `rejections`, with a reason and the free room for each of the other three sides.
+A `Placement` has the panel's `rect` and `side`, `is_shrunk`, `is_forced`, the `arrow` (its `offset` along the edge and its `tip`), `rejections`, with a reason and the free room for each of the other three sides, and `covered`, the regions that it hides.
 
 Coordinates are 32-bit whole numbers, with y growing downward. If yours are fractional, round the anchor outward, the clips inward and the size up, or work in a finer unit such as 1/64 of a pixel. If a shrunk panel's text wraps, measure it at its new width and place it again.
 
@@ -68,6 +69,39 @@ Coordinates are 32-bit whole numbers, with y growing downward. If yours are frac
 2. If there are none, it shrinks, on the side where the most of it shows. Its previous side counts double, so that it doesn't flicker.
 
 A parent on the top or bottom gives a direction only if the first of `sides` is the top or bottom. Otherwise it counts as no parent, here and below. So a dropdown's submenu opens beside its row, even if it lists the bottom as a last resort.
+
+## Avoiding regions
+Clips only trim the edges of the screen. To keep a panel off something in the middle, such as a floating toolbar, a video or an earlier menu, list its rectangle in `avoid`.
+
+```stet
+request = Request {
+  anchor: Rect.at(300, 200, 80, 20),
+  size: Extent { width: 200, height: 100 },
+  min_size: Extent { width: 200, height: 60 },
+  clips: [Rect.at(0, 0, 800, 600)],
+  sides: [:bottom, :top],
+}
+
+// It would open at 240, over this button, so it slides to the left.
+chat_button = Rect.at(420, 280, 60, 60)
+menu = popover.place_or_cover(Request { ..request, avoid: [chat_button] })
+Console.print("{menu.rect.left}, covering {menu.covered}")  // 220, covering []
+
+// With a banner right above its anchor and one right below, it has to cover something.
+banners = [Rect.at(0, 160, 800, 40), Rect.at(0, 220, 800, 40)]
+stuck = popover.place_or_cover(Request { ..request, avoid: banners })
+Console.print("{stuck.rect.left}, covering {stuck.covered}")  // 240, covering [1]
+```
+
+Set `min_size`, or the panel will shrink to a sliver before it covers a region. For a submenu, add `avoid` to the request that `Request.submenu` returns, and raise its smallest height to that of a row or two.
+
+- **What counts.** A panel covers a region if they share some area. Touching doesn't count, nor do the gap and the arrow. A region that holds the whole anchor is ignored, so you can pass every toolbar and open menu, even the one that the panel opens from. Regions may overlap, or be out of view.
+- **On one side,** the panel may slide along that side and shrink in either direction, but never stands further off. If it would face its anchor with nothing to avoid, it still has to, along at least half that length. A rectangle that keeps to this, and covers no region, is *clear*. The panel takes the largest in area, then the widest, the tallest, the nearest to its alignment, and the one further left or up.
+- **Between sides,** the rules above decide, using those sizes. So it slides before it flips, and flips before it shrinks. A side that would have room, but has no clear rectangle, loses as `blocked`. A rejection's `room` takes no account of regions.
+- **If no permitted side is clear,** `place` fails. `place_or_cover` answers as if there were nothing to avoid, and `covered` has the positions in `avoid` of the regions that the panel hides, from 0 and in order, so that you can fade them out.
+- **As its anchor moves,** a panel may jump when it meets or clears a region. It doesn't slide any further to keep its arrow.
+
+A call with 200 regions takes a few milliseconds at worst, in JavaScript. There's no limit on their number, but the time can grow with its square.
 
 ## What's proved
 These hold for every request. The claims are in proved/, and their terms are in proved.stet. A panel is at *full size* if it's whole, or only cut down to the visible area.

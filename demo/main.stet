@@ -1,4 +1,5 @@
-// Places some panels on a small screen of characters, and draws them. Each # is part of an anchor.
+// Places some panels on a small screen of characters, and draws them. Each # is part of an anchor,
+// and each % is part of a region to avoid.
 import popover { ArrowSize, Extent, Placement, Rect, Request }
 
 const screen = Rect.at(0, 0, 56, 12)
@@ -7,6 +8,7 @@ fn main() {
   show_tooltip()
   show_dropdown()
   show_cascade()
+  show_avoiding()
 }
 
 fn show_tooltip() {
@@ -62,6 +64,30 @@ fn show_cascade() {
   }
 
   canvas.print("Once a cascade has turned left, it keeps going left.")
+}
+
+fn show_avoiding() {
+  avoid = [Rect.at(12, 3, 3, 2), Rect.at(19, 6, 17, 2), Rect.at(39, 2, 17, 2)]
+  var canvas = Canvas.new(), notes = List<Text>()
+  for region in avoid { canvas.fill(region, '%') }
+  for (label, x) in [("Slid", 7), ("Shrunk", 25), ("Covers", 45)] {
+    button = Rect.at(x, 1, 4, 1)
+    menu = popover.place_or_cover(Request {
+      anchor: button,
+      size: Extent { width: 10, height: 7 },
+      min_size: Extent { width: 10, height: 3 },
+      clips: [screen],
+      sides: [:bottom],
+      avoid: copy avoid,
+    })
+
+    canvas.fill(button, '#')
+    canvas.draw(menu, label)
+    for at in menu.covered { notes.push("  The menu at {x} had to cover region {at}.") }
+  }
+
+  canvas.print("A menu slides or shrinks to stay off a region, and covers one only if it must.")
+  for note in notes { Console.print(note) }
 }
 
 type Canvas { rows: List<List<u8>> }
