@@ -104,7 +104,7 @@ Set `min_size`, or the panel will shrink to a sliver before it covers a region. 
 A call with 200 regions takes a few milliseconds at worst, in JavaScript. There's no limit on their number, but the time can grow with its square.
 
 ## What's proved
-These hold for every request. The claims are in proved/, and their terms are in proved.stet. A panel is at *full size* if it's whole, or only cut down to the visible area.
+These hold for every request. The claims are in proved/, and their terms are in proved.stet. A panel is at *full size* if it's whole, or only cut down to the visible area. Its *usual rectangle* on a side is where it would be there with nothing to avoid. If that covers a region, only the side's clear rectangles count as room, or as places where it fits.
 
 **Size** (fitting.stet)
 - If any permitted side has room, the panel is placed on a permitted side, wholly inside every clip, and at least the gap away from its anchor.
@@ -116,16 +116,23 @@ These hold for every request. The claims are in proved/, and their terms are in 
 - If it can shrink to fit its previous side, it leaves only to be at full size, or to show more than twice as much.
 - No permitted side with room would show more of it, or more than twice as much if it kept its previous side.
 - Of sides where it would be the same size, it takes its previous side, or else its parent's, or else the first in `sides`.
-- If the anchor moves without changing size, the clips stay put, and the panel stays on one side, none of its edges moves further than the anchor did, or the other way. That leaves out the step in which `place_or_cover` starts or stops forcing it, when it can jump.
+- If the anchor moves without changing size, the clips stay put, and the panel stays on one side, none of its edges moves further than the anchor did, or the other way. That leaves out the step in which `place_or_cover` starts or stops forcing it, and one before or after which an unforced panel's usual rectangle covers a region. It can jump then.
 - Passing a placement back as `previous`, with nothing else changed, gives the same rectangle, side, arrow and flags.
 
 **Position and arrow** (position.stet, arrows.stet)
 - If any of the anchor is in the visible area, or only touches it, a panel that isn't forced faces it, if only at a corner, and stands off by exactly the gap plus the arrow's length.
-- No other spot in view is nearer to that distance, or to the alignment that was asked for, with any overhang for the arrow. That holds for a forced panel too, and for an anchor that's out of view.
-- An arrow points at the anchor and stays off the corners, as near as it can to the middle of where the two face each other. Unless the panel is forced, it's left out only if no position on the panel's side would allow one.
+- Unless it has moved to be clear, no other spot in view is nearer to that distance, or to the alignment that was asked for, with any overhang for the arrow. That holds for a forced panel too, and for an anchor that's out of view.
+- An arrow points at the anchor and stays off the corners, as near as it can to the middle of where the two face each other. Unless the panel is forced, or has moved to be clear, it's left out only if no position on the panel's side would allow one.
 
 **Reasons** (reasons.stet)
-- Each side that lost is listed once, with the first reason that's true of it, and exactly the room that it had. That holds for a `NoRoom` and a forced panel too.
+- Each side that lost is listed once, with the first reason that's true of it, and exactly the room that it had. That holds for a `NoRoom` and a forced panel too. If `place` fails, `place_or_cover` gives the reasons that it would with nothing to avoid.
+
+**Regions** (regions.stet)
+- `place` puts the panel on a clear rectangle, so it covers no region that counts. It succeeds whenever a permitted side has one.
+- Of its side's clear rectangles, it takes the largest, then the widest, the tallest, the nearest to its alignment, and the one further left or up.
+- If `place` fails, `place_or_cover` gives the very answer or failure that it would with nothing to avoid, but for `covered`. That always lists exactly the regions that count and that the panel covers, in order.
+- If the panel would cover no region with nothing to avoid, the regions don't change its rectangle, side, arrow or flags.
+- If `place_or_cover` would open it with nothing to avoid, it still does, inside every clip. Regions never force it, or put it over its anchor.
 
 **With no room** (covering.stet)
 - `place_or_cover` gives the same answer whenever `place` succeeds. If any side is permitted and the visible area can hold `min_size`, it succeeds, with the panel inside every clip.
@@ -138,11 +145,11 @@ These hold for every request. The claims are in proved/, and their terms are in 
 - A `Request.submenu` opens to the left if its parent did, and otherwise to the right, whenever it fits against its row there at full size. It's then level with the row, unless that would put part of it out of view.
 - With the `min_size` that `Request.submenu` gives for its size and clips, a submenu is narrower than `size` only if the visible area is, and then it's as wide as that. `place_or_cover` places it whenever a side is permitted and the visible area has width and height.
 
-It's also proved that `place` and `place_or_cover` always finish, and never panic (popover.stet).
+It's also proved that `place` and `place_or_cover` always finish, and never panic (popover.stet). With regions they build lists, so all of this supposes that memory doesn't run out.
 
 ## What's only tested
 - Examples cover the wording of messages, a request's defaults, a submenu's exact `min_size`, and how a cascade made by `Request.submenu` turns around at the screen's edge.
-- That rejections come clockwise from the top is checked by tests/model.tests. It compares both placing calls and `is_anchor_in_view` with a search of every rectangle on a small screen, as a second opinion on the claims.
-- The proofs stop at the Stet code. Calls from JavaScript and Python are tried by test/hosts.sh.
+- That rejections come clockwise from the top is checked by tests/model.tests. It compares both placing calls and `is_anchor_in_view` with a search of every rectangle on a small screen, with regions and without, as a second opinion on the claims. It also checks that adding regions that a panel doesn't cover, to others that have moved it, changes nothing.
+- The proofs stop at the Stet code. Calls from JavaScript and Python are tried by test/hosts.sh, which also times 200 regions in each.
 
 A rectangle's edges are checked at run time: they have to be in order and fit in 32 bits. Making one that breaks that is a panic in Stet, and passing one in from another language is an `InvalidArgument`.

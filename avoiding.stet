@@ -10,8 +10,19 @@ fn counts(request: Request, region: Rect) -> Bool { not region.holds(request.anc
 
 // Returns the positions in `avoid` of the regions that a panel at `rect` would cover.
 pub fn covered(request: Request, rect: Rect) -> List<Int> {
+  claim result.is_empty() == is_clear(request, rect)
+  claim every at in result { 0 <= at < request.avoid.size }
+  claim every at, region in request.avoid {
+    result.has(at) == (rect.covers(region) and counts(request, region))
+  }
+
+  claim every at in 1..result.size { result[at - 1] < result[at] }
+
   var positions = List<Int>()
   for at, region in request.avoid {
+    invariant positions.size <= at
+    invariant every earlier in positions { 0 <= earlier < at }
+
     if rect.covers(region) and counts(request, region) { positions.push(at) }
   }
 
@@ -20,19 +31,78 @@ pub fn covered(request: Request, rect: Rect) -> List<Int> {
 
 // Slides and shrinks a panel on its side until it's clear. Returns none if the side is blocked.
 pub fn keep_clear(request: Request, usual: Candidate) -> Candidate? {
+  proved require usual.room.can_hold(usual.size) and choice.is_large_enough(request, usual.size)
+  proved require near_edge(usual.room, usual.side) >= near_limit(request, usual.side)
+
+  claim is_best(request, usual, result)
+  claim if result is some(best) { is_within(request, usual, best) }
+
   if request.avoid.is_empty() { return usual }
 
-  Candidate { side, room, size } = usual
-  rect = layout.position(request, side, size, room)
+  rect = layout.position(request, usual.side, usual.size, usual.room)
   if covered(request, rect).is_empty() { return usual }
 
-  facing = rect.along(side).overlap(request.anchor.along(side))
+  facing = rect.along(usual.side).overlap(request.anchor.along(usual.side))
+  try best_of(request, clear_options(request, usual, facing))
+}
+
+// Returns the best fit in each of the side's clear areas.
+fn clear_options(request: Request, usual: Candidate, facing: Int) -> List<Candidate> {
+  proved require facing <= facing_of(request, usual.side, request.anchor)
+  proved require near_edge(usual.room, usual.side) >= near_limit(request, usual.side)
+
+  claim every option in result {
+    is_fit(request, usual.side, usual.room, usual.size, facing, option)
+      and is_clear(request, rect_of(request, option))
+  }
+
+  claim every spot: Rect {
+    if fits(request, usual.side, usual.room, usual.size, facing, spot) and is_clear(request, spot) {
+      any option in result { is_as_good(request, option, spot) }
+    }
+  }
+
+  Candidate { side, room, size } = usual
   areas = clear_areas(room, side, request.avoid.filter(region => counts(request, region)))
-  var options = areas.filter_map(area => fit(request, side, area, size, facing))
+  solid = areas.filter_map(area => fit(request, side, area, size, facing))
+
+  prove every spot: Rect {
+    if fits(request, side, room, size, facing, spot)
+        and is_clear(request, spot)
+        and spot.covers(spot) {
+      any option in solid { is_as_good(request, option, spot) }
+    }
+  } by {
+    if areas.first_where(area => area.holds(spot)) is some(area) {
+      prove fits(request, side, area, size, facing, spot)
+    }
+  }
 
   // A panel with no width or height is clear wherever it is, and `min_size` may allow one.
-  for flat in [Extent { ..size, width: 0 }, Extent { ..size, height: 0 }] {
-    if fit(request, side, room, flat, facing) is some(option) { options.push(option) }
+  flat_sizes = [Extent { ..size, width: 0 }, Extent { ..size, height: 0 }]
+  flat = flat_sizes.filter_map(most => fit(request, side, room, most, facing))
+
+  prove every spot: Rect {
+    if fits(request, side, room, size, facing, spot) and not spot.covers(spot) {
+      any option in flat { is_as_good(request, option, spot) }
+    }
+  } by {
+    cases spot.width() == 0
+  }
+
+  solid + flat
+}
+
+fn best_of(request: Request, options: [Candidate]) -> Candidate? {
+  proved require every option in options {
+    option.room.can_hold(option.size) and option.side == options[0].side
+  }
+
+  claim if result is some(best) { options.has(best) }
+  claim every spot: Rect {
+    if any option in options { is_as_good(request, option, spot) } {
+      result is some(best) and is_as_good(request, best, spot)
+    }
   }
 
   try options.max_by(option => rank(request, option))
@@ -41,28 +111,85 @@ pub fn keep_clear(request: Request, usual: Candidate) -> Candidate? {
 // Cuts a side's room into clear areas, which may overlap. Each reaches the room's near edge, and
 // any clear rectangle that does so too, and has some area, is inside one of them.
 fn clear_areas(room: Rect, side: Side, regions: [Rect]) -> List<Rect> {
+  claim every area in result { reaches(room, side, area) and misses(area, regions) }
+  claim every spot: Rect {
+    if reaches(room, side, spot) and spot.covers(spot) and misses(spot, regions) {
+      any area in result { area.holds(spot) }
+    }
+  }
+
   var areas: List<Rect> = [room]
 
   // Any order would give the same panel. With the nearest first, an area that stops short of one
   // region stops short of the rest, so there are only a few areas for each region.
-  for region in regions.sorted_by(each => near_edge(each, side)) {
-    var parts = List<Rect>()
-    for area in areas {
-      if not area.covers(region) {
-        parts.push(area)
-        continue
-      }
+  nearest_first = regions.sorted_by(region => near_edge(region, side))
+  for at, region in nearest_first {
+    invariant every area in areas {
+      reaches(room, side, area) and misses(area, nearest_first[..at])
+    }
 
-      // The part that's beyond the region is of no use, since a panel never stands further off.
-      for way in Side.all {
-        if way != side and area.beside(region, way, distance: 0) is some(part) { parts.push(part) }
+    invariant every spot: Rect {
+      if reaches(room, side, spot) and spot.covers(spot) and misses(spot, nearest_first) {
+        any area in areas { area.holds(spot) }
       }
     }
 
-    areas = parts
+    areas = cut_out(areas, side, region)
   }
 
   areas
+}
+
+// Replaces each area that covers the region with the parts of it that don't.
+fn cut_out(areas: [Rect], side: Side, region: Rect) -> List<Rect> {
+  claim every part in result {
+    not part.covers(region) and any area in areas { reaches(area, side, part) }
+  }
+
+  claim every spot: Rect {
+    if spot.covers(spot)
+        and not spot.covers(region)
+        and any area in areas { reaches(area, side, spot) } {
+      any part in result { part.holds(spot) }
+    }
+  }
+
+  var parts = List<Rect>()
+  for at, area in areas {
+    invariant every part in parts {
+      not part.covers(region) and any each in areas { reaches(each, side, part) }
+    }
+
+    invariant every spot: Rect {
+      if spot.covers(spot)
+          and not spot.covers(region)
+          and any each in areas[..at] { reaches(each, side, spot) } {
+        any part in parts { part.holds(spot) }
+      }
+    }
+
+    if area.covers(region) {
+      parts.append(parts_around(area, side, region))
+    } else {
+      parts.push(area)
+    }
+  }
+
+  parts
+}
+
+// Leaves out the part that's beyond the region, since a panel never stands further off.
+fn parts_around(area: Rect, side: Side, region: Rect) -> List<Rect> {
+  proved require area.covers(region)
+
+  claim every part in result { not part.covers(region) and reaches(area, side, part) }
+  claim every spot: Rect {
+    if spot.covers(spot) and not spot.covers(region) and reaches(area, side, spot) {
+      any part in result { part.holds(spot) }
+    }
+  }
+
+  Side.all.filter_map(way => if way == side { none } else { area.beside(region, way, distance: 0) })
 }
 
 // Where a rectangle on this side of the anchor begins, as a number that grows with the distance.
@@ -78,6 +205,16 @@ fn near_edge(rect: Rect, side: Side) -> Int {
 // Fits as much of `most` into the area as it can hold. `facing` is the length along which the panel
 // would usually face its anchor, and is negative if it wouldn't face it at all.
 fn fit(request: Request, side: Side, area: Rect, most: Extent, facing: Int) -> Candidate? {
+  proved require facing <= facing_of(request, side, request.anchor)
+  proved require near_edge(area, side) >= near_limit(request, side)
+
+  claim if result is some(option) { is_fit(request, side, area, most, facing, option) }
+  claim every spot: Rect {
+    if fits(request, side, area, most, facing, spot) {
+      result is some(option) and is_as_good(request, option, spot)
+    }
+  }
+
   size = area.limit(most)
   if not choice.is_large_enough(request, size) { return none }
   if facing < 0 { return Candidate { side, room: area, size } }
@@ -91,8 +228,122 @@ fn fit(request: Request, side: Side, area: Rect, most: Extent, facing: Int) -> C
 
 // Of the ways to be clear on one side, the highest of these wins. The parts are compared in order.
 fn rank(request: Request, option: Candidate) -> (Int, Int, Int, Int, Int) {
+  require option.room.can_hold(option.size)
+
   Candidate { side, room, size } = option
   start = layout.position(request, side, size, room).along(side).start
   aligned = layout.aligned_start(request, request.anchor.along(side), size.along(side))
   (size.area(), size.width, size.height, -(start - aligned).abs(), -start)
+}
+
+// The rest are the terms of this file's claims.
+
+pub spec fn is_clear(request: Request, rect: Rect) -> Bool {
+  every region in request.avoid { not (rect.covers(region) and counts(request, region)) }
+}
+
+spec fn misses(rect: Rect, regions: [Rect]) -> Bool {
+  every region in regions { not rect.covers(region) }
+}
+
+// Whether `rect` is inside the area, and at its near edge.
+pub spec fn reaches(area: Rect, side: Side, rect: Rect) -> Bool {
+  area.holds(rect) and near_edge(rect, side) == near_edge(area, side)
+}
+
+pub spec fn rect_of(request: Request, candidate: Candidate) -> Rect {
+  require candidate.room.can_hold(candidate.size)
+
+  layout.position(request, candidate.side, candidate.size, candidate.room)
+}
+
+// The nearest that a panel's near edge may be to its anchor.
+spec fn near_limit(request: Request, side: Side) -> Int {
+  anchor = request.anchor
+  layout.distance(request) + match side {
+    :top => -anchor.top
+    :right => anchor.right
+    :bottom => anchor.bottom
+    :left => -anchor.left
+  }
+}
+
+spec fn facing_of(request: Request, side: Side, rect: Rect) -> Int {
+  rect.along(side).overlap(request.anchor.along(side))
+}
+
+// Whether `spot` is one of the rectangles that `fit` chooses from.
+spec fn fits(
+  request: Request,
+  side: Side,
+  area: Rect,
+  most: Extent,
+  facing: Int,
+  spot: Rect,
+) -> Bool {
+  reaches(area, side, spot)
+    and min(request.min_size.width, request.size.width) <= spot.width() <= most.width
+    and min(request.min_size.height, request.size.height) <= spot.height() <= most.height
+    and (facing < 0 or 2 * facing_of(request, side, spot) >= facing)
+}
+
+spec fn is_fit(
+  request: Request,
+  side: Side,
+  area: Rect,
+  most: Extent,
+  facing: Int,
+  option: Candidate,
+) -> Bool {
+  option.side == side
+    and option.room.can_hold(option.size)
+    and reaches(area, side, option.room)
+    and fits(request, side, area, most, facing, rect_of(request, option))
+}
+
+// Whether the panel may slide and shrink from its usual place to `spot`, and would be clear there.
+pub spec fn is_option(request: Request, usual: Candidate, spot: Rect) -> Bool {
+  require usual.room.can_hold(usual.size)
+
+  facing = facing_of(request, usual.side, rect_of(request, usual))
+  fits(request, usual.side, usual.room, usual.size, facing, spot) and is_clear(request, spot)
+}
+
+// Whether `offer` keeps to the room and the size that the panel would usually have.
+pub spec fn is_within(request: Request, usual: Candidate, offer: Candidate) -> Bool {
+  offer.side == usual.side
+    and reaches(usual.room, usual.side, offer.room)
+    and offer.room.can_hold(offer.size)
+    and offer.size.width <= usual.size.width
+    and offer.size.height <= usual.size.height
+    and choice.is_large_enough(request, offer.size)
+}
+
+// Whether `offer` is the best option, or none if there isn't one.
+pub spec fn is_best(request: Request, usual: Candidate, offer: Candidate?) -> Bool {
+  opaque
+  if not usual.room.can_hold(usual.size) { return false }
+  if is_clear(request, rect_of(request, usual)) and offer != usual { return false }
+  best = offer else return every spot: Rect { not is_option(request, usual, spot) }
+  is_within(request, usual, best)
+    and is_option(request, usual, rect_of(request, best))
+    and every spot: Rect {
+      if is_option(request, usual, spot) { is_as_good(request, best, spot) }
+    }
+}
+
+// Whether `spot` would rank no higher than the option.
+pub spec fn is_as_good(request: Request, option: Candidate, spot: Rect) -> Bool {
+  opaque
+  if not option.room.can_hold(option.size) { return false }
+
+  Candidate { side, size, .. } = option
+  area = spot.width() * spot.height()
+  if area != size.area() { return area < size.area() }
+  if spot.width() != size.width { return spot.width() < size.width }
+  if spot.height() != size.height { return spot.height() < size.height }
+
+  aligned = layout.aligned_start(request, request.anchor.along(side), size.along(side))
+  (start, other) = (rect_of(request, option).along(side).start, spot.along(side).start)
+  ((start - aligned).abs(), start) <= ((other - aligned).abs(), other)
 }

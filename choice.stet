@@ -1,6 +1,5 @@
 // Decides which side of the anchor a panel goes on, and says why the others lost.
 
-import arrays
 import ./avoiding
 import ./geometry { Extent, Rect, Side }
 import ./layout
@@ -14,10 +13,35 @@ pub data Candidate { side: Side, room: Rect, size: Extent }
 pub type Offers = [Candidate?; 4]
 
 pub fn offers(request: Request, visible: Rect?) -> Offers {
-  arrays.map(Side.all, side => candidate(request, visible, side))
+  claim every side: Side {
+    if usual_candidate(request, visible, side) is some(usual) {
+      avoiding.is_best(request, usual, result[Int(side)])
+        and if result[Int(side)] is some(offer) { avoiding.is_within(request, usual, offer) }
+    } else {
+      result[Int(side)] is none
+    }
+  }
+
+  [
+    candidate(request, visible, :top),
+    candidate(request, visible, :right),
+    candidate(request, visible, :bottom),
+    candidate(request, visible, :left),
+  ]
 }
 
 pub fn winner(request: Request, visible: Rect?, offered: Offers) -> Candidate? {
+  proved require every side: Side {
+    if offered[Int(side)] is some(offer) { offer.side == side }
+  }
+
+  claim if result is some(best) { offered[Int(best.side)] == best }
+  claim every side: Side {
+    if offered[Int(side)] is some(other) {
+      result is some(best) and score(request, visible, best) >= score(request, visible, other)
+    }
+  }
+
   try offered.filter_map(offer => offer).max_by(each => score(request, visible, each))
 }
 
@@ -43,7 +67,7 @@ fn preference(request: Request, side: Side) -> Int {
 
 // Returns the side that the panel's parent leads it to. A parent that dropped down, or up, doesn't
 // lead a submenu that prefers to open sideways, which would then cover that parent's other rows.
-fn parent_direction(request: Request) -> Side? {
+pub fn parent_direction(request: Request) -> Side? {
   side = try request.parent?.side
   first_choice = try request.sides.first()
   if side is :top | :bottom and first_choice is :left | :right { none } else { side }
@@ -72,7 +96,7 @@ fn candidate(request: Request, visible: Rect?, side: Side) -> Candidate? {
 }
 
 // What the side would offer if there were nothing to avoid.
-fn usual_candidate(request: Request, visible: Rect?, side: Side) -> Candidate? {
+pub fn usual_candidate(request: Request, visible: Rect?, side: Side) -> Candidate? {
   if not request.sides.has(side) { return none }
   room = try room_on(request, visible, side)
   Candidate { side, room, size: try size_in(request, room) }
@@ -108,7 +132,7 @@ pub fn rejections(
   })
 }
 
-fn reason(
+pub fn reason(
   request: Request,
   visible: Rect?,
   side: Side,

@@ -1,10 +1,11 @@
 // The rules in NOTES.md, proved for every request. Each is a `pub proof fn` in proved/, and the
-// terms that they share are here. They're worded from the spec, and use none of the package's
-// helpers. Only the steps and lemmas that prove them do.
+// terms that they share are here. They're worded from the spec, and but for `usual_rect`, use
+// none of the package's helpers. Only the steps and lemmas that prove them do.
 
 part proved/fitting, proved/sides, proved/position, proved/arrows, proved/reasons, proved/covering
-part proved/requests
+part proved/requests, proved/regions, proved/offers
 
+import ./avoiding
 import ./choice { Candidate }
 import ./geometry { Extent, Rect, Side }
 import ./layout
@@ -90,15 +91,62 @@ spec fn overlaps(a: Rect, b: Rect) -> Bool {
   a.left < b.right and b.left < a.right and a.top < b.bottom and b.top < a.bottom
 }
 
+spec fn has_area(rect: Rect) -> Bool { width_of(rect) > 0 and height_of(rect) > 0 }
+
+// Whether a panel at `rect` covers this region, and the region counts.
+spec fn hides(request: Request, rect: Rect, region: Rect) -> Bool {
+  overlaps(rect, region)
+    and has_area(rect)
+    and has_area(region)
+    and not contains(region, request.anchor)
+}
+
+spec fn hides_nothing(request: Request, rect: Rect) -> Bool {
+  every region in request.avoid { not hides(request, rect, region) }
+}
+
+spec fn without_regions(request: Request) -> Request { Request { ..request, avoid: [] } }
+
+// Where the panel would be on this side with nothing to avoid. This is the one term that uses the
+// package's helpers, so `usual_rect_is_where_it_would_go` vouches for it.
+spec fn usual_rect(request: Request, side: Side) -> Rect? {
+  opaque
+  placed_at(request, usual_of(request, side))
+}
+
+// Whether no region is in the way of the usual rectangle on this side. With no regions, none is.
+spec fn is_unhindered(request: Request, side: Side) -> Bool {
+  usual = usual_rect(request, side) else return true
+  hides_nothing(request, usual)
+}
+
+// The length along which `rect` faces the anchor. It's 0 at a corner, and negative beyond that.
+spec fn facing(request: Request, side: Side, rect: Rect) -> Int {
+  min(end_of(rect, side), end_of(request.anchor, side))
+    - max(start_of(rect, side), start_of(request.anchor, side))
+}
+
+// Whether `spot` is one of the clear rectangles that NOTES.md defines, on a permitted side.
+spec fn is_clear_rect(request: Request, side: Side, spot: Rect) -> Bool {
+  usual = usual_rect(request, side) else return false
+  is_free(request, side, spot)
+    and is_allowed_size(request, spot)
+    and hides_nothing(request, spot)
+    and clearance(request, side, spot) == clearance(request, side, usual)
+    and (facing(request, side, usual) < 0
+      or 2 * facing(request, side, spot) >= facing(request, side, usual))
+}
+
+// Whether `spot` counts as room for the panel. Where regions are in the way, it has to be clear.
+spec fn is_room(request: Request, side: Side, spot: Rect) -> Bool {
+  is_free(request, side, spot)
+    and is_allowed_size(request, spot)
+    and (is_unhindered(request, side) or is_clear_rect(request, side, spot))
+}
+
 // Whether there's a parent on this side that gives the panel a direction. One on the top or bottom
 // does so only for a panel whose first choice is the top or bottom.
 spec fn is_led_to(request: Request, side: Side) -> Bool {
   request.parent?.side == side
     and (side is :left | :right or request.sides.first() is some(:top | :bottom))
-}
-
-// The candidate that the code picks. Only steps and lemmas use this.
-spec fn winner_of(request: Request) -> Candidate? {
-  visible = geometry.visible_area(request.clips)
-  choice.winner(request, visible, choice.offers(request, visible))
 }

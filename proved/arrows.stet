@@ -40,12 +40,17 @@ pub proof fn arrow_points_at_the_anchor(request: Request) {
   }
 }
 
-// If the panel could have had an arrow anywhere on the side that it took, then it has one.
+// If the panel could have had an arrow anywhere on the side that it took, then it has one. That
+// leaves out a panel that has moved to be clear, which needn't slide any further for its arrow.
 pub proof fn has_an_arrow_if_it_can(request: Request, side: Side, spot: Rect, aim: Int) {
   require is_free(request, side, spot) and is_allowed_size(request, spot)
-  require is_good_aim(request, side, spot, aim)
+  require is_good_aim(request, side, spot, aim) and is_unhindered(request, side)
 
   claim if place(request).side == side { place(request).arrow is not none }
+
+  offers_the_usual_if_unhindered(request, side)
+  is_placed_if_there_is_room(request, side, spot)
+  places_the_best_offer(request)
 }
 
 // `aim` is any other point that the arrow could have aimed at.

@@ -21,6 +21,17 @@ pub proof fn is_shown_if_it_can_be(request: Request, spot: Rect) {
   require is_visible(request, spot) and is_allowed_size(request, spot) and request.sides.size > 0
 
   claim is_visible(request, place_or_cover(request).rect)
+
+  prove choice.forced_winner(request) is not none
+
+  opens_if_it_can_be_forced(request)
+  covers_as_a_last_resort(request)
+}
+
+proof fn opens_if_it_can_be_forced(request: Request) {
+  require choice.forced_winner(request) is not none
+
+  claim answer_from_cover(request) is :placed(_)
 }
 
 // `spot` is any place on a permitted side that's off the anchor, however close to it.
@@ -28,9 +39,14 @@ pub proof fn stays_off_its_anchor_if_it_can(request: Request, side: Side, spot: 
   require request.sides.has(side) and clearance(request, side, spot) >= 0
   require is_visible(request, spot) and is_full_size(request, spot)
 
-  claim place_or_cover(request) returns placement
-    and not overlaps(placement.rect, request.anchor)
+  spec placement = place_or_cover(request)
+
+  claim not overlaps(placement.rect, request.anchor)
     and clearance(request, placement.side, placement.rect) >= 0
+
+  is_shown_if_it_can_be(request, spot)
+  covers_as_a_last_resort(request)
+  if not (place(request) returns _) { falls_back(request) }
 }
 
 pub proof fn is_forced_at_full_size_with_no_arrow(request: Request) {
@@ -81,12 +97,12 @@ pub proof fn is_forced_from_the_roomiest_side(
   }
 }
 
-// How much of the panel would show on this side, if it could shrink without limit. This can rely on
-// `place`, by `is_placed_if_there_is_room` and `is_as_large_as_its_side_allows`.
+// How much of the panel would show on this side, if it could shrink without limit and had nothing
+// to avoid. `is_placed_if_there_is_room` and `is_as_large_as_its_side_allows` vouch for that.
 spec fn room_for(request: Request, side: Side) -> Int {
   opaque
   unlimited = Request { ..request, sides: [side], min_size: Extent { width: 0, height: 0 } }
-  if place(unlimited) returns placement { area_of(placement.rect) } else { 0 }
+  if usual_rect(unlimited, side) is some(rect) { area_of(rect) } else { 0 }
 }
 
 // The same area, as the code measures it.

@@ -11,21 +11,60 @@ pub proof fn is_next_to_its_anchor(request: Request, point: Rect) {
       and start_of(placement.rect, placement.side) <= end_of(request.anchor, placement.side)
       and start_of(request.anchor, placement.side) <= end_of(placement.rect, placement.side)
   }
+
+  is_placed_on_a_clear_rect(request)
+  if place(request) returns placement {
+    usual_is_next_to_its_anchor(request, placement.side, point)
+  }
 }
 
-// `spot` is any other place in view that the panel could be moved to.
+// `spot` is any other place in view that the panel could be moved to. If it has moved to be clear,
+// `takes_the_best_clear_rect` says how far.
 pub proof fn slides_no_further_than_it_must(request: Request, side: Side, spot: Rect) {
   require is_visible(request, spot)
+  require is_unhindered(request, side) or not (place(request) returns _)
 
   claim if place_or_cover(request) returns placement
       and placement.side == side
       and is_same_size(placement.rect, spot) {
-    extra_gap(request, side, placement.rect).abs() <= extra_gap(request, side, spot).abs()
-      and slide(request, side, placement.rect).abs() <= slide(request, side, spot).abs()
+    is_nearest(request, side, placement.rect, spot)
   }
 
-  if (winner_of(request) else choice.forced_winner(request)) is some(best) {
-    slides_least(request, best.side, best.size, best.room, spot)
+  if place(request) returns _ {
+    stays_put_if_unhindered(request, side)
+  } else {
+    falls_back(request)
+  }
+
+  best_slides_least(request, side, spot)
+}
+
+spec fn is_nearest(request: Request, side: Side, rect: Rect, spot: Rect) -> Bool {
+  opaque
+  extra_gap(request, side, rect).abs() <= extra_gap(request, side, spot).abs()
+    and slide(request, side, rect).abs() <= slide(request, side, spot).abs()
+}
+
+proof fn best_slides_least(request: Request, side: Side, spot: Rect) {
+  require is_visible(request, spot)
+
+  claim if usual_rect(request, side) is some(rect) and is_same_size(rect, spot) {
+    is_nearest(request, side, rect, spot)
+  }
+
+  claim if choice.forced_winner(request) is some(best)
+      and best.side == side
+      and placed_at(request, best) is some(rect)
+      and is_same_size(rect, spot) {
+    is_nearest(request, side, rect, spot)
+  }
+
+  if usual_of(request, side) is some(usual) {
+    slides_least(request, side, usual.size, usual.room, spot)
+  }
+
+  if choice.forced_winner(request) is some(best) {
+    slides_least(request, side, best.size, best.room, spot)
   }
 }
 

@@ -16,13 +16,16 @@ pub proof fn explains_each_other_side(request: Request, side: Side) {
     == if place(request) returns placement and placement.side == side { 0 } else { 1 }
 }
 
-// So all that's claimed here of `place` holds for `place_or_cover` too.
+// So all that's claimed here of `place` holds for `place_or_cover` too. If `place` fails, those are
+// the reasons with nothing to avoid.
 pub proof fn covering_gives_the_same_reasons(request: Request) {
+  spec judged = if place(request) returns _ { request } else { without_regions(request) }
+
   claim rejections_from_cover(request)
     == if place_or_cover(request) returns placement and placement.is_forced {
-      rejections_from_place(request).filter(each => each.side != placement.side)
+      rejections_from_place(judged).filter(each => each.side != placement.side)
     } else {
-      rejections_from_place(request)
+      rejections_from_place(judged)
     }
 }
 
@@ -30,7 +33,13 @@ pub proof fn covering_gives_the_same_reasons(request: Request) {
 pub proof fn fails_with_true_reasons(request: Request, loser: Rejection) {
   claim if not (place(request) returns _) and rejections_from_place(request).has(loser) {
     loser.reason
-      == if request.sides.has(loser.side) { Reason.no_room } else { Reason.not_permitted }
+      == if not request.sides.has(loser.side) {
+        Reason.not_permitted
+      } else if usual_rect(request, loser.side) is none {
+        Reason.no_room
+      } else {
+        Reason.blocked
+      }
   }
 }
 
@@ -58,27 +67,66 @@ pub proof fn gives_true_reasons(request: Request, loser: Rejection) {
 
 // This relies on the rejection's own room, which `reports_the_true_room` vouches for.
 pub proof fn gives_the_first_reason_that_applies(request: Request, loser: Rejection) {
+  // Where the panel would be if the side that lost were its only one.
+  spec clear = rect_from_place(Request { ..request, sides: [loser.side] })
+
   claim if place(request) returns placement and placement.rejections.has(loser) {
-    loser.reason == first_reason(request, placement, loser)
+    loser.reason == first_reason(request, placement, loser, clear)
   }
 
-  winner = winner_of(request)
-  if place(request) returns placement and winner is some(best) and loser.room is some(room) {
-    compares_true_sizes(
-      largest_in(request, room),
-      room.limit(request.size),
-      placement.rect,
-      best.size,
-    )
+  is_judged_by_its_offer(request, loser)
+  if request.sides.has(loser.side) { gets_its_offer_alone(request, loser.side) }
+  if place(request) returns placement
+      and winner_of(request) is some(best)
+      and offer_of(request, loser.side) is some(offer)
+      and placed_at(request, offer) is some(rect) {
+    compares_true_sizes(rect, offer.size, placement.rect, best.size)
   }
 }
 
-spec fn first_reason(request: Request, placement: Placement, loser: Rejection) -> Reason {
+proof fn is_judged_by_its_offer(request: Request, loser: Rejection) {
+  spec visible = geometry.visible_area(request.clips)
+
+  claim if place(request) returns placement and placement.rejections.has(loser) {
+    winner_of(request) is some(best)
+      and best.side == placement.side
+      and width_of(placement.rect) == best.size.width
+      and height_of(placement.rect) == best.size.height
+      and loser.reason
+        == choice.reason(request, visible, loser.side, offer_of(request, loser.side), best)
+      and loser.room == visible?.beside(request.anchor, loser.side, layout.distance(request))
+  }
+}
+
+proof fn gets_its_offer_alone(request: Request, side: Side) {
+  require request.sides.has(side)
+
+  spec alone = Request { ..request, sides: [side] }
+
+  claim rect_from_place(alone) == placed_at(request, offer_of(request, side))
+
+  offers_the_same(request, alone, side)
+  places_the_best_offer(alone)
+}
+
+fn rect_from_place(request: Request) -> Rect? {
+  placement = place(request) catch _ { return none }
+  placement.rect
+}
+
+spec fn first_reason(
+  request: Request,
+  placement: Placement,
+  loser: Rejection,
+  clear: Rect?,
+) -> Reason {
   if not request.sides.has(loser.side) { return :not_permitted }
   room = loser.room else return :no_room
   largest = largest_in(request, room)
   if not is_allowed_size(request, largest) { return :no_room }
-  if is_smaller(largest, placement.rect) { return :less_room }
+
+  offer = clear else return :blocked
+  if is_smaller(offer, placement.rect) { return :less_room }
   if request.previous?.side == placement.side { return :kept_previous }
   if is_led_to(request, placement.side) { :followed_parent } else { :less_preferred }
 }
@@ -91,20 +139,32 @@ spec fn largest_in(request: Request, room: Rect) -> Rect {
   }
 }
 
-// `spot` is any place that the panel could have gone on the side that lost.
+// `spot` is any place that the panel could have gone on the side that lost. With regions in the
+// way, a side is judged by its best rectangle alone, so `spot` may be longer than a panel with no
+// area.
 pub proof fn blames_room_only_when_it_is_short(request: Request, loser: Rejection, spot: Rect) {
-  require is_free(request, loser.side, spot) and is_allowed_size(request, spot)
+  require is_room(request, loser.side, spot)
 
   claim if place(request).rejections.has(loser) {
-    loser.reason != :no_room
-      and if loser.reason == :less_room { is_smaller(spot, place(request).rect) }
+    loser.reason is not (:no_room | :blocked)
+      and if loser.reason == :less_room
+          and (is_unhindered(request, loser.side) or has_area(place(request).rect)) {
+            is_smaller(spot, place(request).rect)
+          }
   }
 
-  // The code compared the largest panel that the side could hold, and `spot` is no larger.
-  winner = winner_of(request)
-  if place(request).rejections.has(loser) and loser.reason == :less_room {
-    if winner is some(best) and loser.room is some(room) {
-      is_still_smaller(spot, room.limit(request.size), best.size, place(request).rect)
+  // The code compared what the side offers, and `spot` is no larger.
+  is_judged_by_its_offer(request, loser)
+  offers_no_less(request, loser.side, spot)
+  offers_the_usual_if_unhindered(request, loser.side)
+  if place(request) returns placement
+      and winner_of(request) is some(best)
+      and offer_of(request, loser.side) is some(offer)
+      and choice.is_smaller(offer.size, best.size) {
+    if is_unhindered(request, loser.side) {
+      is_still_smaller(spot, offer.size, best.size, placement.rect)
+    } else if has_area(placement.rect) {
+      has_less_area(offer.size, best.size, placement.rect)
     }
   }
 }
@@ -120,6 +180,13 @@ proof fn is_still_smaller(spot: Rect, largest: Extent, best: Extent, placed: Rec
   require choice.is_smaller(largest, best)
 
   claim is_smaller(spot, placed)
+}
+
+proof fn has_less_area(offer: Extent, best: Extent, placed: Rect) {
+  require width_of(placed) == best.width and height_of(placed) == best.height
+  require choice.is_smaller(offer, best) and has_area(placed)
+
+  claim offer.area() < area_of(placed)
 }
 
 proof fn compares_true_sizes(a: Rect, a_size: Extent, b: Rect, b_size: Extent) {

@@ -58,6 +58,11 @@ pub proof fn submenu_is_narrowed_only_by_the_visible_area(
 
   // Nor does it keep its width by refusing to open.
   claim if width_of(spot) > 0 and height_of(spot) > 0 and request.sides.size > 0 {
-    place_or_cover(request) returns _
+    answer_from_cover(request) is :placed(_)
+  }
+
+  if width_of(spot) > 0 and height_of(spot) > 0 and request.sides.size > 0 {
+    prove choice.forced_winner(request) is not none
+    opens_if_it_can_be_forced(request)
   }
 }

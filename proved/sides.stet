@@ -4,16 +4,20 @@ part of proved
 
 pub proof fn keeps_its_previous_side(request: Request, side: Side, spot: Rect) {
   require request.previous?.side == side
-  require is_free(request, side, spot) and is_full_size(request, spot)
+  require is_room(request, side, spot) and is_full_size(request, spot)
 
   claim place(request).side == side
+
+  offers_no_less(request, side, spot)
 }
 
 pub proof fn follows_its_parent(request: Request, side: Side, spot: Rect) {
   require is_led_to(request, side)
-  require is_free(request, side, spot) and is_full_size(request, spot)
+  require is_room(request, side, spot) and is_full_size(request, spot)
 
   claim place(request).side == side or place(request).side == request.previous?.side
+
+  offers_no_less(request, side, spot)
 }
 
 // A dropdown makes no difference to a submenu that would rather open sideways.
@@ -25,6 +29,35 @@ pub proof fn is_not_led_up_or_down_if_it_prefers_sideways(request: Request) {
 
   claim answer_from_place(request) == answer_from_place(alone)
   claim answer_from_cover(request) == answer_from_cover(alone)
+
+  places_alike(request, alone)
+  places_alike(without_regions(request), without_regions(alone))
+  prove choice.forced_winner(request) == choice.forced_winner(alone)
+}
+
+proof fn places_alike(request: Request, alone: Request) {
+  require alone == Request { ..request, parent: none } and choice.parent_direction(request) is none
+
+  claim answer_from_place(request) == answer_from_place(alone)
+
+  offers_the_same_everywhere(request, alone)
+  visible = geometry.visible_area(request.clips)
+  if choice.offers(request, visible) returns offers {
+    chooses_alike(request, alone, visible, offers)
+  }
+}
+
+proof fn chooses_alike(request: Request, alone: Request, visible: Rect?, offers: choice.Offers) {
+  require alone == Request { ..request, parent: none } and choice.parent_direction(request) is none
+  require every side: Side {
+    if offers[Int(side)] is some(offer) { offer.side == side }
+  }
+
+  spec winner = choice.winner(request, visible, offers)
+
+  claim choice.winner(alone, visible, offers) == winner
+  claim choice.rejections(alone, visible, offers, winner)
+    == choice.rejections(request, visible, offers, winner)
 }
 
 type Answer = placed(Placement) | failed(NoRoom)
@@ -41,7 +74,7 @@ fn answer_from_cover(request: Request) -> Answer {
 // double.
 pub proof fn holds_its_side_while_shrunk(request: Request, side: Side, spot: Rect) {
   require request.previous?.side == side
-  require is_free(request, side, spot) and is_allowed_size(request, spot)
+  require is_room(request, side, spot)
 
   claim if place(request) returns placement and placement.side != side {
     is_full_size(request, placement.rect) or area_of(placement.rect) > 2 * area_of(spot)
@@ -53,7 +86,7 @@ pub proof fn holds_its_side_while_shrunk(request: Request, side: Side, spot: Rec
 
 // No side would show more of the panel, or more than twice as much if it kept its previous side.
 pub proof fn goes_where_most_of_it_shows(request: Request, side: Side, spot: Rect) {
-  require is_free(request, side, spot) and is_allowed_size(request, spot)
+  require is_room(request, side, spot)
 
   claim if place(request) returns placement {
     shown = area_of(placement.rect)
@@ -65,7 +98,7 @@ pub proof fn goes_where_most_of_it_shows(request: Request, side: Side, spot: Rec
 
 // A side that would have been as good is passed over only for one that comes before it.
 pub proof fn takes_the_first_of_equal_sides(request: Request, side: Side, spot: Rect) {
-  require is_free(request, side, spot) and is_allowed_size(request, spot)
+  require is_room(request, side, spot)
 
   claim if place(request) returns placement
       and placement.side != side
@@ -86,23 +119,21 @@ spec fn comes_before(request: Request, a: Side, b: Side) -> Bool {
 
 // Ties the areas that the code compares to those of the placed panel, and of any spot on `side`.
 proof fn compares_true_areas(request: Request, side: Side, spot: Rect) {
-  require is_free(request, side, spot) and is_allowed_size(request, spot)
+  require is_room(request, side, spot)
 
-  claim if geometry.visible_area(request.clips) is some(visible)
-      and visible.beside(request.anchor, side, layout.distance(request)) is some(room)
-      and winner_of(request) is some(best)
-      and place(request) returns placement {
-    (largest, full) = (room.limit(request.size), visible.limit(request.size))
+  claim offer_of(request, side) is some(offer)
+    and geometry.visible_area(request.clips)?.limit(request.size) is some(full)
+    and 0 <= area_of(spot) <= offer.size.area() <= full.area()
+    and (offer.size == full or offer.size.area() < full.area() or full.area() == 0)
+    and if width_of(spot) == full.width and height_of(spot) == full.height { offer.size == full }
+  claim if winner_of(request) is some(best) and place(request) returns placement {
     area_of(placement.rect) == best.size.area()
-      and 0 <= area_of(spot) <= largest.area() <= full.area()
-      and (largest == full or largest.area() < full.area() or full.area() == 0)
   }
 
-  if geometry.visible_area(request.clips) is some(visible)
-      and visible.beside(request.anchor, side, layout.distance(request)) is some(room) {
-    (largest, full) = (room.limit(request.size), visible.limit(request.size))
-    area_grows(width_of(spot), height_of(spot), largest.width, largest.height)
-    area_grows(largest.width, largest.height, full.width, full.height)
+  offers_no_less(request, side, spot)
+  if geometry.visible_area(request.clips)?.limit(request.size) is some(full)
+      and offer_of(request, side) is some(offer) {
+    area_grows(offer.size.width, offer.size.height, full.width, full.height)
   }
 }
 
@@ -124,11 +155,17 @@ proof fn area_grows(width: Int, height: Int, wider: Int, taller: Int) {
     == (wider * taller == 0 or (width == wider and height == taller))
 }
 
-// `moved` differs from `request` only in where its anchor is, and in its previous placement and its
-// parent's, since a submenu's anchor moves when its parent does.
+// `moved` differs from `request` only in where its anchor and its regions are, and in its previous
+// placement and its parent's, since a submenu's anchor moves when its parent does.
 pub proof fn moves_no_further_than_its_anchor(request: Request, moved: Request, dx: Int, dy: Int) {
-  require moved
-    == Request { ..request, anchor: moved.anchor, previous: moved.previous, parent: moved.parent }
+  require moved == Request {
+    ..request,
+    anchor: moved.anchor,
+    previous: moved.previous,
+    parent: moved.parent,
+    avoid: moved.avoid,
+  }
+
   require moved.anchor.left == request.anchor.left + dx
     and moved.anchor.right == request.anchor.right + dx
   require moved.anchor.top == request.anchor.top + dy
@@ -136,7 +173,9 @@ pub proof fn moves_no_further_than_its_anchor(request: Request, moved: Request, 
 
   claim if place(request) returns first
       and place(moved) returns second
-      and first.side == second.side {
+      and first.side == second.side
+      and is_unhindered(request, first.side)
+      and is_unhindered(moved, first.side) {
     follows(first.rect, second.rect, dx, dy)
   }
 
@@ -146,6 +185,35 @@ pub proof fn moves_no_further_than_its_anchor(request: Request, moved: Request, 
       and first.is_forced
       and second.is_forced {
     follows(first.rect, second.rect, dx, dy)
+  }
+
+  if place(request) returns first {
+    if is_unhindered(request, first.side) and is_unhindered(moved, first.side) {
+      stays_put_if_unhindered(request, first.side)
+      stays_put_if_unhindered(moved, first.side)
+      usual_follows(request, moved, first.side, dx, dy)
+    }
+  }
+}
+
+proof fn usual_follows(request: Request, moved: Request, side: Side, dx: Int, dy: Int) {
+  require moved == Request {
+    ..request,
+    anchor: moved.anchor,
+    previous: moved.previous,
+    parent: moved.parent,
+    avoid: moved.avoid,
+  }
+
+  require moved.anchor.left == request.anchor.left + dx
+    and moved.anchor.right == request.anchor.right + dx
+  require moved.anchor.top == request.anchor.top + dy
+    and moved.anchor.bottom == request.anchor.bottom + dy
+
+  claim if usual_rect(request, side) is some(first) and usual_rect(moved, side) is some(second) {
+    follows(first, second, dx, dy)
+  } by {
+    cases side
   }
 }
 
@@ -165,9 +233,46 @@ pub proof fn stays_still_if_nothing_changes(request: Request) {
     looks_the_same(place(Request { ..request, previous: first }), first)
   }
 
-  claim if place_or_cover(request) returns first and first.is_forced {
+  claim if place_or_cover(request) returns first {
     looks_the_same(place_or_cover(Request { ..request, previous: first }), first)
   }
+
+  if place_or_cover(request) returns first {
+    again = Request { ..request, previous: first }
+    stays_on(request, first)
+    if not (place(request) returns _) and not (place(again) returns _) {
+      gives_up_the_regions_if_it_must(request)
+      gives_up_the_regions_if_it_must(again)
+      returns_without_regions(without_regions(request))
+      returns_without_regions(without_regions(again))
+      stays_on_without_regions(without_regions(request), first)
+    }
+  }
+}
+
+// Only the side of a previous placement counts.
+proof fn stays_on(request: Request, previous: Placement) {
+  spec again = Request { ..request, previous }
+
+  claim if place(request) returns first and first.side == previous.side {
+    looks_the_same(place(again), first)
+  }
+
+  claim (answer_from_place(request) is :failed(_)) == (answer_from_place(again) is :failed(_))
+
+  offers_the_same_everywhere(request, again)
+}
+
+proof fn stays_on_without_regions(request: Request, previous: Placement) {
+  require request.avoid.is_empty()
+
+  claim if place_or_cover(request) returns first and first.side == previous.side {
+    looks_the_same(place_or_cover(Request { ..request, previous }), first)
+  }
+
+  stays_on(request, previous)
+  returns_without_regions(request)
+  returns_without_regions(Request { ..request, previous })
 }
 
 spec fn looks_the_same(a: Placement, b: Placement) -> Bool {
