@@ -1,4 +1,4 @@
-import popover { ArrowSize, Extent, Placement, Rect, Request, place, place_or_cover }
+import popover { ArrowSize, Extent, Placement, Rect, Request, Side, place, place_or_cover }
 import ./helpers { menu_at, reasons }
 
 // With nothing to avoid, this gives (240, 220, 200, 100), on the bottom.
@@ -133,4 +133,32 @@ test "a forced panel lists the regions that it covers too" {
 
   expect placement.is_forced and placement.rect == Rect.at(300, 500, 200, 100)
   expect placement.covered == [0, 4]
+}
+
+test "half of an odd facing length is rounded up" {
+  (region_width, side) = each((340, Side.bottom), (341, Side.top))
+  request = Request {
+    ..dropdown([Rect.at(0, 250, region_width, 20)]),
+    anchor: Rect.at(300, 200, 81, 20),
+  }
+
+  expect place_clear(request).side == side
+}
+
+test "a panel that doesn't face its anchor may slide the whole length of its side" {
+  request = Request { ..dropdown([Rect.at(0, 220, 600, 20)]), anchor: Rect.at(-100, 200, 80, 20) }
+  expect place_clear(request).rect == Rect.at(600, 220, 200, 100)
+}
+
+test "a panel that may have no height shrinks to nothing before it covers a region" {
+  request = Request { ..dropdown([Rect.at(0, 220, 800, 20)]), sides: [:bottom] }
+  expect place_or_cover(request).covered == [0]
+  expect place_clear(Request { ..request, min_size: Extent { width: 0, height: 0 } }).rect
+    == Rect.at(240, 220, 200, 0)
+}
+
+test "a region may be under the gap and the arrow" {
+  arrow = ArrowSize { width: 12, length: 6 }
+  request = Request { ..dropdown([Rect.at(0, 220, 800, 10)]), gap: 4, arrow }
+  expect place_clear(request).rect == Rect.at(240, 230, 200, 100)
 }

@@ -43,3 +43,15 @@ test "the largest areas can be compared" {
   previous = place(Request { ..request, sides: [:bottom] })
   expect place(Request { ..request, previous }).side == :bottom
 }
+
+test "the largest panel can avoid a region that spans the coordinates" {
+  request = Request {
+    anchor: Rect.at(0, 0, 0, 0),
+    size: Extent { width: most, height: most },
+    clips: [],
+    sides: [:bottom],
+    avoid: [Rect { left: least, top: most - 1, right: most, bottom: most }, Rect.at(0, 1, most, 1)],
+  }
+
+  expect place(request).rect == Rect { left: -most, top: 0, right: 0, bottom: most - 1 }
+}
