@@ -121,8 +121,8 @@ These hold for every request. The claims are in proved/, and their terms are in 
 
 **Position and arrow** (position.stet, arrows.stet)
 - If any of the anchor is in the visible area, or only touches it, a panel that isn't forced faces it, if only at a corner, and stands off by exactly the gap plus the arrow's length.
-- Unless it has moved to be clear, no other spot in view is nearer to that distance, or to the alignment that was asked for, with any overhang for the arrow. That holds for a forced panel too, and for an anchor that's out of view.
-- An arrow points at the anchor and stays off the corners, as near as it can to the middle of where the two face each other. Unless the panel is forced, or has moved to be clear, it's left out only if no position on the panel's side would allow one.
+- Unless it has slid or shrunk to be clear, no other spot in view is nearer to that distance, or to the alignment that was asked for, with any overhang for the arrow. That holds for a forced panel too, and for an anchor that's out of view.
+- An arrow points at the anchor and stays off the corners, as near as it can to the middle of where the two face each other. Unless the panel is forced, or has slid or shrunk to be clear, it's left out only if no position on the panel's side would allow one.
 
 **Reasons** (reasons.stet)
 - Each side that lost is listed once, with the first reason that's true of it, and exactly the room that it had. That holds for a `NoRoom` and a forced panel too. If `place` fails, `place_or_cover` gives the reasons that it would with nothing to avoid.

@@ -21,7 +21,6 @@ pub fn covered(request: Request, rect: Rect) -> List<Int> {
   var positions = List<Int>()
   for at, region in request.avoid {
     invariant positions.size <= at
-    invariant every earlier in positions { 0 <= earlier < at }
 
     if rect.covers(region) and counts(request, region) { positions.push(at) }
   }
@@ -86,8 +85,6 @@ fn clear_options(request: Request, usual: Candidate, facing: Int) -> List<Candid
     if fits(request, side, room, size, facing, spot) and not spot.covers(spot) {
       any option in flat { is_as_good(request, option, spot) }
     }
-  } by {
-    cases spot.width() == 0
   }
 
   solid + flat
@@ -128,6 +125,7 @@ fn clear_areas(room: Rect, side: Side, regions: [Rect]) -> List<Rect> {
       reaches(room, side, area) and misses(area, nearest_first[..at])
     }
 
+    // No cut loses a spot that's clear of all the regions.
     invariant every spot: Rect {
       if reaches(room, side, spot) and spot.covers(spot) and misses(spot, nearest_first) {
         any area in areas { area.holds(spot) }
@@ -155,19 +153,7 @@ fn cut_out(areas: [Rect], side: Side, region: Rect) -> List<Rect> {
   }
 
   var parts = List<Rect>()
-  for at, area in areas {
-    invariant every part in parts {
-      not part.covers(region) and any each in areas { reaches(each, side, part) }
-    }
-
-    invariant every spot: Rect {
-      if spot.covers(spot)
-          and not spot.covers(region)
-          and any each in areas[..at] { reaches(each, side, spot) } {
-        any part in parts { part.holds(spot) }
-      }
-    }
-
+  for area in areas {
     if area.covers(region) {
       parts.append(parts_around(area, side, region))
     } else {

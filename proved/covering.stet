@@ -22,8 +22,6 @@ pub proof fn is_shown_if_it_can_be(request: Request, spot: Rect) {
 
   claim is_visible(request, place_or_cover(request).rect)
 
-  prove choice.forced_winner(request) is not none
-
   opens_if_it_can_be_forced(request)
   covers_as_a_last_resort(request)
 }

@@ -60,10 +60,7 @@ proof fn offers_the_best_clear_rect(request: Request, side: Side, spot: Rect) {
 proof fn means_the_same_by_good(request: Request, offer: Candidate, spot: Rect) {
   require avoiding.is_as_good(request, offer, spot)
 
-  claim placed_at(request, offer) is some(rect) and is_as_good(request, offer.side, rect, spot) by {
-    cases offer.side
-    cases request.align
-  }
+  claim placed_at(request, offer) is some(rect) and is_as_good(request, offer.side, rect, spot)
 }
 
 // What a side offers doesn't depend on the other sides, the previous placement or the parent.
@@ -148,8 +145,6 @@ proof fn is_unhindered_without_regions(request: Request, side: Side) {
   claim is_unhindered(without_regions(request), side)
   claim usual_rect(without_regions(request), side) == usual_rect(request, side)
   claim offer_of(without_regions(request), side) == usual_of(request, side)
-
-  offers_the_usual_if_unhindered(without_regions(request), side)
 }
 
 proof fn regions_make_no_room(request: Request) {

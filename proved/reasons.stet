@@ -76,12 +76,6 @@ pub proof fn gives_the_first_reason_that_applies(request: Request, loser: Reject
 
   is_judged_by_its_offer(request, loser)
   if request.sides.has(loser.side) { gets_its_offer_alone(request, loser.side) }
-  if place(request) returns placement
-      and winner_of(request) is some(best)
-      and offer_of(request, loser.side) is some(offer)
-      and placed_at(request, offer) is some(rect) {
-    compares_true_sizes(rect, offer.size, placement.rect, best.size)
-  }
 }
 
 proof fn is_judged_by_its_offer(request: Request, loser: Rejection) {
@@ -187,11 +181,4 @@ proof fn has_less_area(offer: Extent, best: Extent, placed: Rect) {
   require choice.is_smaller(offer, best) and has_area(placed)
 
   claim offer.area() < area_of(placed)
-}
-
-proof fn compares_true_sizes(a: Rect, a_size: Extent, b: Rect, b_size: Extent) {
-  require width_of(a) == a_size.width and height_of(a) == a_size.height
-  require width_of(b) == b_size.width and height_of(b) == b_size.height
-
-  claim is_smaller(a, b) == choice.is_smaller(a_size, b_size)
 }

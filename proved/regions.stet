@@ -19,7 +19,6 @@ pub proof fn is_placed_on_a_clear_rect(request: Request) {
     is_clear_rect(request, placement.side, placement.rect) and placement.covered.is_empty()
   }
 
-  places_the_best_offer(request)
   if place(request) returns placement {
     offers_a_clear_rect(request, placement.side)
     means_the_same_by_clear(request, placement.rect)
@@ -34,7 +33,6 @@ pub proof fn takes_the_best_clear_rect(request: Request, side: Side, spot: Rect)
     is_as_good(request, side, placement.rect, spot)
   }
 
-  places_the_best_offer(request)
   offers_the_best_clear_rect(request, side, spot)
 }
 
@@ -80,7 +78,6 @@ pub proof fn ignores_regions_that_it_would_miss(request: Request) {
     if hides_nothing(request, usual.rect) { is_placed_as_usual(request) }
   } else {
     regions_make_no_room(request)
-    gives_up_the_regions_if_it_must(request)
   }
 
   if place_or_cover(without_regions(request)) returns usual {

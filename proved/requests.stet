@@ -62,7 +62,6 @@ pub proof fn submenu_is_narrowed_only_by_the_visible_area(
   }
 
   if width_of(spot) > 0 and height_of(spot) > 0 and request.sides.size > 0 {
-    prove choice.forced_winner(request) is not none
     opens_if_it_can_be_forced(request)
   }
 }

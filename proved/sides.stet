@@ -40,7 +40,6 @@ proof fn places_alike(request: Request, alone: Request) {
 
   claim answer_from_place(request) == answer_from_place(alone)
 
-  offers_the_same_everywhere(request, alone)
   visible = geometry.visible_area(request.clips)
   if choice.offers(request, visible) returns offers {
     chooses_alike(request, alone, visible, offers)
@@ -190,6 +189,8 @@ pub proof fn moves_no_further_than_its_anchor(request: Request, moved: Request, 
   if place(request) returns first {
     if is_unhindered(request, first.side) and is_unhindered(moved, first.side) {
       stays_put_if_unhindered(request, first.side)
+
+      // The panel is at its usual rectangle after the move too, so only those need comparing.
       stays_put_if_unhindered(moved, first.side)
       usual_follows(request, moved, first.side, dx, dy)
     }
