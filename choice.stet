@@ -140,11 +140,11 @@ pub fn reason(
   winner: Candidate?,
 ) -> Reason {
   if not request.sides.has(side) { return :not_permitted }
-  if usual_candidate(request, visible, side) is none { return :no_room }
 
-  // If there's no winner, that's because every side with room is blocked.
-  best = winner else return :blocked
-  loser = offer else return :blocked
+  // If there's no winner, that's because no side has an offer.
+  (some(loser), some(best)) = (offer, winner) else {
+    return if usual_candidate(request, visible, side) is none { :no_room } else { :blocked }
+  }
 
   if is_smaller(loser.size, best.size) { return :less_room }
   if request.previous?.side == best.side { return :kept_previous }

@@ -65,6 +65,20 @@ pub proof fn gives_up_the_regions_if_it_must(request: Request) {
       answer_from_cover(without_regions(request)) == :placed(Placement { ..placement, covered: [] })
     :failed(no_room) => answer_from_cover(without_regions(request)) == :failed(no_room)
   }
+
+  fails_alike_unless_blocked(request)
+}
+
+proof fn fails_alike_unless_blocked(request: Request) {
+  claim if answer_from_place(request) is :failed(no_room) {
+    if no_room.rejections.any(each => each.reason == :blocked) {
+      place(without_regions(request)) returns _
+    } else {
+      answer_from_place(without_regions(request)) == :failed(no_room)
+    }
+  }
+
+  returns_without_regions(without_regions(request))
 }
 
 // A toolbar that's out of the way never makes a panel move.
