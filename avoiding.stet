@@ -20,8 +20,6 @@ pub fn covered(request: Request, rect: Rect) -> List<Int> {
 
   var positions = List<Int>()
   for at, region in request.avoid {
-    invariant positions.size <= at
-
     if rect.covers(region) and counts(request, region) { positions.push(at) }
   }
 

@@ -157,8 +157,6 @@ pub proof fn blames_room_only_when_it_is_short(request: Request, loser: Rejectio
       and choice.is_smaller(offer.size, best.size) {
     if is_unhindered(request, loser.side) {
       is_still_smaller(spot, offer.size, best.size, placement.rect)
-    } else if has_area(placement.rect) {
-      has_less_area(offer.size, best.size, placement.rect)
     }
   }
 }
@@ -174,11 +172,4 @@ proof fn is_still_smaller(spot: Rect, largest: Extent, best: Extent, placed: Rec
   require choice.is_smaller(largest, best)
 
   claim is_smaller(spot, placed)
-}
-
-proof fn has_less_area(offer: Extent, best: Extent, placed: Rect) {
-  require width_of(placed) == best.width and height_of(placed) == best.height
-  require choice.is_smaller(offer, best) and has_area(placed)
-
-  claim offer.area() < area_of(placed)
 }

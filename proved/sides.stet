@@ -241,6 +241,13 @@ pub proof fn stays_still_if_nothing_changes(request: Request) {
   if place_or_cover(request) returns first {
     again = Request { ..request, previous: first }
     stays_on(request, first)
+
+    // These settle the case in which `place` succeeds, which is otherwise slow to prove.
+    covers_as_a_last_resort(request)
+
+    // The same holds for the second call.
+    covers_as_a_last_resort(again)
+
     if not (place(request) returns _) and not (place(again) returns _) {
       gives_up_the_regions_if_it_must(request)
       gives_up_the_regions_if_it_must(again)
