@@ -7,7 +7,8 @@ import ./popover { Arrow, ArrowSize, Request }
 // arrow is left out, so that the panel doesn't jump as the arrow comes and goes.
 pub fn distance(request: Request) -> Size { request.gap + (request.arrow?.length else 0) }
 
-// Lines the panel up with its anchor, and then slides it as little as will get it inside `area`.
+// Lines the panel up with its anchor, shifts it, and then slides it as little as will get it inside
+// `area`.
 pub fn position(request: Request, side: Side, size: Extent, area: Rect) -> Rect {
   require area.can_hold(size)
 
@@ -15,21 +16,27 @@ pub fn position(request: Request, side: Side, size: Extent, area: Rect) -> Rect 
   x = match side {
     :left => anchor.left - distance(request) - size.width
     :right => anchor.right + distance(request)
-    :top | :bottom => aligned_start(request, anchor.along(side), size.width)
+    :top | :bottom => shifted_start(request, anchor.along(side), size.width)
   }
 
   y = match side {
     :top => anchor.top - distance(request) - size.height
     :bottom => anchor.bottom + distance(request)
-    :left | :right => aligned_start(request, anchor.along(side), size.height)
+    :left | :right => shifted_start(request, anchor.along(side), size.height)
   }
 
   area.slide_in(x, y, size)
 }
 
-// Returns where a panel of this length starts, along its anchor. It overhangs a small anchor by
-// enough for the arrow to clear the corner and still reach the anchor's middle.
-pub fn aligned_start(request: Request, anchor: Span, length: Length) -> Int {
+// Returns where a panel of this length aims to start, along its anchor. A shift stops where the two
+// meet at a corner, so that it never parts them.
+pub fn shifted_start(request: Request, anchor: Span, length: Length) -> Int {
+  (aligned_start(request, anchor, length) + request.shift).clamp(anchor.start - length, anchor.end)
+}
+
+// Returns where it would start with no shift. It overhangs a small anchor by enough for the arrow
+// to clear the corner and still reach the anchor's middle.
+fn aligned_start(request: Request, anchor: Span, length: Length) -> Int {
   overhang = if request.arrow is some(size) and 2 * arrow_inset(request, size) <= length {
     arrow_inset(request, size)
   } else {

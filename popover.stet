@@ -48,6 +48,9 @@ pub data Request {
   // The regions to keep the panel off, such as toolbars and other menus. One that holds the whole
   // anchor is ignored.
   avoid: List<Rect> = [],
+  // How far to move the panel along its side, from where `align` puts it. A positive shift is to
+  // the right, or downward. It stops where the panel meets its anchor at a corner.
+  shift: Coordinate = 0,
 }
 
 // Makes the request for a submenu that opens level with a row of its parent. It prefers the right,

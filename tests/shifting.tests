@@ -1,0 +1,141 @@
+import popover {
+  Align, ArrowSize, Extent, NoRoom, Placement, Point, Rect, Request, Side, place, place_or_cover,
+}
+import ./helpers { menu_at, reasons }
+
+// With a shift of 0, this gives (240, 220, 200, 100), on the bottom.
+fn dropdown(shift: Int) -> Request {
+  Request { ..menu_at(300, 200), sides: [:bottom, :top], shift }
+}
+
+// Both calls have to agree, and to cover nothing.
+fn place_by_both(request: Request) -> Placement {
+  placement = place(request)
+  expect place_or_cover(request) == placement and placement.covered.is_empty()
+  placement
+}
+
+test "a shift goes the same way for every alignment" {
+  (align, shift, x) =
+    each((Align.center, 30, 270), (:center, -30, 210), (:start, -12, 288), (:end, -12, 168))
+
+  expect place_by_both(Request { ..dropdown(shift), align }).rect == Rect.at(x, 220, 200, 100)
+}
+
+test "a padded submenu is shifted up, as far as the screen allows" {
+  (side, row_y, x, y) =
+    each((Side.right, 300, 600, 294), (:left, 300, 200, 294), (:right, 2, 600, 0))
+
+  menu = dropdown(0)
+  parent = place(Request { ..menu, sides: [side], shift: 30 })
+  request = Request.submenu(parent, Rect.at(400, row_y, 200, 20), menu.size, menu.clips)
+  expect request.shift == 0
+  expect place_by_both(Request { ..request, shift: -6 }).rect == Rect.at(x, y, 200, 100)
+}
+
+test "a panel is shifted first, and then slides to stay in view" {
+  (shift, x) = each((0, 600), (-30, 600), (-50, 590))
+  placement = place_by_both(Request { ..dropdown(shift), anchor: Rect.at(700, 550, 80, 20) })
+  expect placement.rect == Rect.at(x, 450, 200, 100) and placement.side == :top
+  expect reasons(placement).has((:bottom, :less_room))
+}
+
+fn with_arrow(shift: Int) -> Request {
+  Request { ..dropdown(shift), arrow: ArrowSize { width: 12, length: 6 }, corner_radius: 8 }
+}
+
+test "a shifted panel's arrow aims at the real anchor" {
+  placement = place_by_both(with_arrow(30))
+  expect placement.rect == Rect.at(270, 226, 200, 100)
+  expect placement.arrow?.offset == 70 and placement.arrow?.tip == Point { x: 340, y: 220 }
+}
+
+test "a shift counts from the overhang for the arrow" {
+  placement =
+    place_by_both(Request { ..with_arrow(-10), anchor: Rect.at(300, 200, 16, 16), align: :start })
+
+  expect placement.rect == Rect.at(284, 222, 200, 100)
+  expect placement.arrow?.offset == 24 and placement.arrow?.tip == Point { x: 308, y: 216 }
+}
+
+test "a panel keeps its shift, even if that loses its arrow" {
+  expect place_by_both(with_arrow(126)).arrow?.tip == Point { x: 380, y: 220 }
+  placement = place_by_both(with_arrow(127))
+  expect placement.rect == Rect.at(367, 226, 200, 100) and placement.arrow is none
+}
+
+test "a panel's usual rectangle is the shifted one" {
+  (region_x, shift, x) = each((450, 30, 250), (420, -30, 210))
+  request = Request { ..dropdown(shift), avoid: [Rect.at(region_x, 280, 60, 60)] }
+  expect place_by_both(request).rect == Rect.at(x, 220, 200, 100)
+}
+
+test "of two clear rectangles, a panel takes the nearer to its shifted spot" {
+  (shift, x) = each((0, 290), (1, 410))
+  request = Request {
+    ..dropdown(shift),
+    anchor: Rect.at(200, 200, 400, 20),
+    size: Extent { width: 100, height: 100 },
+    avoid: [Rect.at(390, 250, 20, 20)],
+  }
+
+  expect place_by_both(request).rect == Rect.at(x, 220, 100, 100)
+}
+
+test "a shrunk panel is shifted, and stays put when it's passed back" {
+  request = Request { ..dropdown(30), size: Extent { width: 200, height: 500 } }
+  previous = place_by_both(request)
+  expect previous.rect == Rect.at(270, 220, 200, 380)
+  expect previous.side == :bottom and previous.is_shrunk
+  expect place_by_both(Request { ..request, previous }).rect == previous.rect
+}
+
+// This panel mustn't shrink, and only has room while its anchor is at the top of the screen.
+fn on_a_low_screen(anchor_y: Int, shift: Int) -> Request {
+  Request {
+    ..dropdown(shift),
+    anchor: Rect.at(300, anchor_y, 80, 20),
+    clips: [Rect.at(0, 0, 800, 120)],
+    min_size: Extent { width: 200, height: 100 },
+  }
+}
+
+test "a forced panel is shifted" {
+  request = on_a_low_screen(50, 30)
+  message = "{place(request).side}" catch e { "{e}" }
+  expect message
+    == "can't place the panel (top: no room, right: not permitted, bottom: no room, left: not permitted)"
+
+  placement = place_or_cover(request)
+  expect placement.rect == Rect.at(270, 20, 200, 100)
+  expect placement.side == :bottom and placement.is_forced
+}
+
+test "a shift stops where the panel meets its anchor at a corner" {
+  (shift, x, y) = each(
+    (59, 299, 219),
+    (61, 301, 220),
+    (139, 379, 220),
+    (141, 380, 220),
+    (0x7fff_ffff, 380, 220),
+    (-139, 101, 100),
+    (-141, 100, 100),
+    (-0x8000_0000, 100, 100),
+  )
+
+  expect place_by_both(dropdown(shift)).rect == Rect.at(x, 220, 200, 100)
+  expect place_by_both(Request { ..dropdown(shift), sides: [:right] }).rect
+    == Rect.at(380, y, 200, 100)
+}
+
+test "a panel with a large shift doesn't jump as its anchor scrolls out of view" {
+  (anchor_x, anchor_y, x) = each((-79, 200, 1), (-80, 200, 0), (-81, 200, 0), (300, -21, 380))
+  request = Request { ..dropdown(400), anchor: Rect.at(anchor_x, anchor_y, 80, 20) }
+  expect place_by_both(request).rect.left == x
+}
+
+test "a panel with a large shift doesn't jump as it stops being forced" {
+  previous = place_or_cover(on_a_low_screen(1, 300))
+  expect previous.is_forced and previous.rect == Rect.at(380, 20, 200, 100)
+  expect place_by_both(Request { ..on_a_low_screen(0, 300), previous }).rect == previous.rect
+}
