@@ -239,7 +239,7 @@ fn expected_arrow_offset(request: Request, side: Side, rect: Rect) -> Int? {
 }
 
 // How far along its side the panel is from where `align` would have it.
-fn slide(request: Request, side: Side, rect: Rect) -> Int {
+fn misalignment(request: Request, side: Side, rect: Rect) -> Int {
   (start, middle, end) = landmarks(rect, side)
   (from, target, to) = landmarks(request.anchor, side)
   aims = aims_off_the_corners(request, side, rect)
@@ -248,6 +248,20 @@ fn slide(request: Request, side: Side, rect: Rect) -> Int {
     :center => middle - target
     :end => min(end - to, (aims.last() else end) - target)
   }
+}
+
+// How far it is from the shifted spot. That's found a step at a time, from where `align` would have
+// the panel, and a step that would part it from its anchor isn't taken.
+fn slide(request: Request, side: Side, rect: Rect) -> Int {
+  (start, _, end) = landmarks(rect, side)
+  (from, _, to) = landmarks(request.anchor, side)
+  var to_spot = -misalignment(request, side, rect)
+  for _ in 0..request.shift.abs() {
+    next = to_spot + request.shift.sign()
+    if start + next <= to and from <= end + next { to_spot = next }
+  }
+
+  -to_spot
 }
 
 fn nearest(request: Request, side: Side, choices: [Rect]) -> Rect? {
@@ -274,7 +288,7 @@ fn expect_agreement(request: Request) {
   usual = usual_rect(request, side) else panic("the winner has no room")
   if expected_covered(request, usual).is_empty() {
     expect placement.rect == usual
-    if placement.arrow is none {
+    if placement.arrow is none and request.shift == 0 {
       // Sliding the panel elsewhere on this side wouldn't have saved the arrow.
       choices = spots(request, side, size)
       expect choices.all(rect => expected_arrow_offset(request, side, rect) is none)
@@ -388,10 +402,26 @@ test "it agrees with a search of every rectangle, with regions to avoid" (seed: 
   }
 }
 
+// Most are small, and the rest may be enough to pass the anchor's corner or cross the screen.
+fn random_shift(edit rng: random.Rng) -> Int {
+  most = if rng.below(3) == 0 { 2 * screen } else { 3 }
+  rng.below(2 * most + 1) - most
+}
+
+test "it agrees with a search of every rectangle, with a shift" (seed: u64) {
+  var rng = random.new(seed)
+  for _ in 0..10 {
+    request = Request { ..random_request(edit rng), shift: random_shift(edit rng) }
+    expect_agreement(request)
+    expect_agreement(Request { ..request, avoid: random_regions(edit rng) })
+  }
+}
+
 test "regions that a panel doesn't cover make no difference to it" (seed: u64) {
   var rng = random.new(seed)
-  for _ in 0..20 {
-    request = Request { ..random_request(edit rng), avoid: random_regions(edit rng) }
+  for round in 0..40 {
+    shift = if round < 20 { 0 } else { random_shift(edit rng) }
+    request = Request { ..random_request(edit rng), avoid: random_regions(edit rng), shift }
     before = popover.place_or_cover(request) catch _ { continue }
     more = random_regions(edit rng).filter(each => not has_a_pixel_in_common(before.rect, each))
     after = popover.place_or_cover(Request { ..request, avoid: request.avoid + more })

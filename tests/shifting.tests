@@ -1,5 +1,5 @@
 import popover {
-  Align, ArrowSize, Extent, NoRoom, Placement, Point, Rect, Request, Side, place, place_or_cover,
+  Align, ArrowSize, Extent, Placement, Point, Rect, Request, Side, place, place_or_cover,
 }
 import ./helpers { menu_at, reasons }
 
