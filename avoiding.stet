@@ -216,7 +216,7 @@ fn rank(request: Request, option: Candidate) -> (Int, Int, Int, Int, Int) {
 
   Candidate { side, room, size } = option
   start = layout.position(request, side, size, room).along(side).start
-  shifted = layout.shifted_start(request, request.anchor.along(side), size.along(side))
+  shifted = layout.shifted_start(request, side, size.along(side))
   (size.area(), size.width, size.height, -(start - shifted).abs(), -start)
 }
 
@@ -327,7 +327,7 @@ pub spec fn is_as_good(request: Request, option: Candidate, spot: Rect) -> Bool 
   if spot.width() != size.width { return spot.width() < size.width }
   if spot.height() != size.height { return spot.height() < size.height }
 
-  shifted = layout.shifted_start(request, request.anchor.along(side), size.along(side))
+  shifted = layout.shifted_start(request, side, size.along(side))
   (start, other) = (rect_of(request, option).along(side).start, spot.along(side).start)
   ((start - shifted).abs(), start) <= ((other - shifted).abs(), other)
 }

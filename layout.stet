@@ -16,13 +16,13 @@ pub fn position(request: Request, side: Side, size: Extent, area: Rect) -> Rect 
   x = match side {
     :left => anchor.left - distance(request) - size.width
     :right => anchor.right + distance(request)
-    :top | :bottom => shifted_start(request, anchor.along(side), size.width)
+    :top | :bottom => shifted_start(request, side, size.width)
   }
 
   y = match side {
     :top => anchor.top - distance(request) - size.height
     :bottom => anchor.bottom + distance(request)
-    :left | :right => shifted_start(request, anchor.along(side), size.height)
+    :left | :right => shifted_start(request, side, size.height)
   }
 
   area.slide_in(x, y, size)
@@ -30,7 +30,8 @@ pub fn position(request: Request, side: Side, size: Extent, area: Rect) -> Rect 
 
 // Returns where a panel of this length aims to start, along its anchor. A shift stops where the two
 // meet at a corner, so that it never parts them.
-pub fn shifted_start(request: Request, anchor: Span, length: Length) -> Int {
+pub fn shifted_start(request: Request, side: Side, length: Length) -> Int {
+  anchor = request.anchor.along(side)
   (aligned_start(request, anchor, length) + request.shift).clamp(anchor.start - length, anchor.end)
 }
 

@@ -83,9 +83,16 @@ proof fn slides_least(request: Request, side: Side, size: Extent, room: Rect, sp
   }
 }
 
+// How far along its side `rect` is from the shifted spot, which is never past the anchor's corner.
+spec fn slide(request: Request, side: Side, rect: Rect) -> Int {
+  past_the_end = start_of(rect, side) - end_of(request.anchor, side)
+  past_the_start = end_of(rect, side) - start_of(request.anchor, side)
+  max(past_the_end, min(past_the_start, misalignment(request, side, rect) - request.shift))
+}
+
 // How far along its side `rect` is from where `align` would have it. To line up at one end, it
 // mustn't start inside the anchor, nor so late that its arrow can't reach the anchor's middle.
-spec fn slide(request: Request, side: Side, rect: Rect) -> Int {
+spec fn misalignment(request: Request, side: Side, rect: Rect) -> Int {
   (start, end) = (start_of(rect, side), end_of(rect, side))
   (from, to) = (start_of(request.anchor, side), end_of(request.anchor, side))
   target = halfway(from, to)

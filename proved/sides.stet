@@ -33,6 +33,18 @@ pub proof fn is_not_led_up_or_down_if_it_prefers_sideways(request: Request) {
   places_alike(request, alone)
   places_alike(without_regions(request), without_regions(alone))
   prove choice.forced_winner(request) == choice.forced_winner(alone)
+  covers_alike(request, alone)
+}
+
+proof fn covers_alike(request: Request, alone: Request) {
+  require alone == Request { ..request, parent: none }
+  require choice.forced_winner(request) == choice.forced_winner(alone)
+
+  claim if answer_from_place(request) returns answer
+      and answer_from_place(alone) == answer
+      and answer_from_place(without_regions(request)) == answer_from_place(without_regions(alone)) {
+    answer_from_cover(request) == answer_from_cover(alone)
+  }
 }
 
 proof fn places_alike(request: Request, alone: Request) {
