@@ -3,7 +3,7 @@
 // none of the package's helpers. Only the steps and lemmas that prove them do.
 
 part proved/fitting, proved/sides, proved/position, proved/arrows, proved/reasons, proved/covering
-part proved/requests, proved/regions, proved/offers
+part proved/requests, proved/regions, proved/shifting, proved/offers
 
 import ./avoiding
 import ./choice { Candidate }

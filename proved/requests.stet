@@ -34,6 +34,7 @@ pub proof fn submenu_opens_beside_its_row(
   spec onward = if parent.side == :left { Side.left } else { Side.right }
 
   claim request.anchor == row and request.size == size and request.clips == clips
+  claim request.shift == 0
   claim if is_visible(request, spot)
       and is_full_size(request, spot)
       and (if onward == :left { spot.right == row.left } else { spot.left == row.right }) {

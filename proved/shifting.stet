@@ -1,0 +1,105 @@
+// A shift moves a panel along its side, and does nothing else.
+
+part of proved
+
+spec fn without_shift(request: Request) -> Request { Request { ..request, shift: 0 } }
+
+// So with no shift, each claim that speaks of `slide` says what it did before there were shifts.
+pub proof fn aims_for_its_alignment_with_no_shift(request: Request, side: Side, rect: Rect) {
+  require request.shift == 0
+
+  claim slide(request, side, rect) == misalignment(request, side, rect)
+}
+
+// `spot` is any other place in view that faces the anchor, if only at a corner.
+pub proof fn is_shifted_as_far_as_it_may(request: Request, side: Side, spot: Rect) {
+  require is_visible(request, spot)
+  require is_unhindered(request, side) or not (place(request) returns _)
+  require facing(request, side, spot) >= 0
+
+  claim if place_or_cover(request) returns placement
+      and placement.side == side
+      and is_same_size(placement.rect, spot) {
+    (misalignment(request, side, placement.rect) - request.shift).abs()
+      <= (misalignment(request, side, spot) - request.shift).abs()
+  }
+
+  slides_no_further_than_it_must(request, side, spot)
+  if place_or_cover(request) returns placement and is_same_size(placement.rect, spot) {
+    if is_nearest(request, side, placement.rect, spot) {
+      is_nearest_to_the_shift(request, side, placement.rect, spot)
+    }
+  }
+}
+
+proof fn is_nearest_to_the_shift(request: Request, side: Side, rect: Rect, spot: Rect) {
+  require is_same_size(rect, spot) and is_nearest(request, side, rect, spot)
+  require facing(request, side, spot) >= 0
+
+  claim (misalignment(request, side, rect) - request.shift).abs()
+    <= (misalignment(request, side, spot) - request.shift).abs()
+}
+
+// Either call fails just as it would with no shift, or else only moves the panel and its arrow.
+pub proof fn a_shift_only_moves_it_along_its_side(request: Request) {
+  require request.avoid.is_empty()
+
+  spec plain = without_shift(request)
+
+  claim is_only_moved(answer_from_place(plain), answer_from_place(request), request.shift)
+  claim is_only_moved(answer_from_cover(plain), answer_from_cover(request), request.shift)
+}
+
+spec fn is_only_moved(before: Answer, after: Answer, shift: Int) -> Bool {
+  (:placed(first), :placed(second)) = (before, after) else return before == after
+  (dx, dy) = if first.side is :top | :bottom { (shift, 0) } else { (0, shift) }
+  second == Placement { ..first, rect: second.rect, arrow: second.arrow }
+    and is_same_size(first.rect, second.rect)
+    and follows(first.rect, second.rect, dx, dy)
+}
+
+// This adds the step that `moves_no_further_than_its_anchor` leaves out, in which a panel starts or
+// stops being forced. If it keeps its size, no shift makes it jump then.
+pub proof fn holds_steady_as_it_is_forced(request: Request, moved: Request, dx: Int, dy: Int) {
+  require request.avoid.is_empty()
+  require moved
+    == Request { ..request, anchor: moved.anchor, previous: moved.previous, parent: moved.parent }
+  require moved.anchor.left == request.anchor.left + dx
+    and moved.anchor.right == request.anchor.right + dx
+  require moved.anchor.top == request.anchor.top + dy
+    and moved.anchor.bottom == request.anchor.bottom + dy
+
+  claim if place_or_cover(request) returns first
+      and place_or_cover(moved) returns second
+      and first.side == second.side
+      and is_same_size(first.rect, second.rect) {
+    follows(first.rect, second.rect, dx, dy)
+  }
+
+  slides_into_view(request)
+  slides_into_view(moved)
+  if place_or_cover(request) returns first and place_or_cover(moved) returns second {
+    prove if is_slid_into_view(request, first.side, first.rect)
+        and is_slid_into_view(moved, first.side, second.rect)
+        and is_same_size(first.rect, second.rect) {
+      follows(first.rect, second.rect, dx, dy)
+    } by {
+      cases first.side
+    }
+  }
+}
+
+// Whether `rect` is where the code would put a panel of its size that had the whole visible area.
+spec fn is_slid_into_view(request: Request, side: Side, rect: Rect) -> Bool {
+  visible = geometry.visible_area(request.clips) else return false
+  size = Extent { width: width_of(rect), height: height_of(rect) }
+  placed_at(request, Candidate { side, room: visible, size }) == rect
+}
+
+proof fn slides_into_view(request: Request) {
+  require request.avoid.is_empty()
+
+  claim if place_or_cover(request) returns placement {
+    is_slid_into_view(request, placement.side, placement.rect)
+  }
+}
