@@ -33,6 +33,16 @@ const walledIn = { ...dropdown, avoid: [Rect.at(0, 0, 9, 9), Rect.at(0, 220, 800
 assert.throws(() => place(walledIn), /bottom: blocked/);
 assert.deepEqual(placeOrCover(walledIn).covered, [1]);
 
+// A shift has the range of a coordinate, and can be set on a submenu's request.
+const padded = Request.submenu(menu, Rect.at(400, 300, 200, 20), size, [screen]);
+assert.equal(padded.shift, 0);
+assert.deepEqual(placeOrCover({ ...padded, shift: -6 }).rect, Rect.at(600, 294, 200, 100));
+assert.deepEqual(place({ ...dropdown, shift: 30 }).rect, Rect.at(270, 220, 200, 100));
+assert.deepEqual(place({ ...dropdown, shift: -(2 ** 31) }).rect, Rect.at(100, 220, 200, 100));
+for (const shift of [0.5, NaN, 2 ** 31, -(2 ** 31) - 1]) {
+  assert.throws(() => place({ ...dropdown, shift }), InvalidArgument);
+}
+
 // These specks are the slow case, since each one splits the room on two sides. The quickest of many
 // frames is timed, so that a busy machine doesn't count against it.
 const avoid = Array.from({ length: 200 }, (_, at) => Rect.at(10 + 9 * at, 2000 - 9 * at, 2, 2));

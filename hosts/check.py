@@ -19,6 +19,12 @@ assert flipped.side == Side.top and flipped.covered == []
 assert Reason.blocked in [each.reason for each in flipped.rejections]
 assert place_or_cover(dropdown._replace(avoid=[Rect.at(0, 0, 800, 200), below])).covered == [1]
 
+# A shift can be set on any request, such as a submenu's.
+assert place(dropdown._replace(shift=30)).rect == Rect.at(270, 220, 200, 100)
+padded = Request.submenu(menu, Rect.at(400, 300, 200, 20), request.size, request.clips)
+assert padded.shift == 0
+assert place_or_cover(padded._replace(shift=-6)).rect == Rect.at(600, 294, 200, 100)
+
 # The same slow case as in check.mjs.
 crowded = Request(
     anchor=Rect.at(0, 0, 0, 0),
