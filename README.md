@@ -57,6 +57,7 @@ For JavaScript, build the package with `stet build --lib js popover.stet -o dist
 | `min_size` | 1 by 1 | The smallest that the panel can be read at. With the default it can shrink to a sliver, so set this. Set it to `size` to forbid shrinking. |
 | `previous`, `parent` | none | This panel's last placement, and its parent menu's. |
 | `avoid` | none | The regions that the panel should stay off. See [Avoiding regions](#avoiding-regions). |
+| `shift` | 0 | How far to move the panel along its side: right or down, or left or up if it's negative. See [Shifting a panel](#shifting-a-panel). |
 
 Narrowing a menu cuts off its labels, so `Request.submenu` sets `min_size` for you. Its width is the submenu's own, or the visible area's if that's less, and at least 1. Its height is 1. You can still set another. If the submenu's size or clips change, call `Request.submenu` again, so that its `min_size` follows them.
 
@@ -69,6 +70,30 @@ Coordinates are 32-bit whole numbers, with y growing downward. If yours are frac
 2. If there are none, it shrinks, on the side where the most of it shows. Its previous side counts double, so that it doesn't flicker.
 
 A parent on the top or bottom gives a direction only if the first of `sides` is the top or bottom. Otherwise it counts as no parent, here and below. So a dropdown's submenu opens beside its row, even if it lists the bottom as a last resort.
+
+## Shifting a panel
+`align` lines up the panel's edges with its anchor's, but you may want to line up what's inside them. Say that your menus have 6 of padding above their first row. A submenu opens with its top edge level with its parent's row, so its own first row sits 6 too low. A `shift` of -6 moves it up.
+
+```stet
+screen = Rect.at(0, 0, 800, 600)
+size = Extent { width: 200, height: 100 }
+menu = popover.place(Request { anchor: Rect.at(460, 274, 80, 20), size, clips: [screen] })
+
+// The menu's top edge is at 294, so its first row is at 300.
+request = Request.submenu(menu, Rect.at(400, 300, 200, 20), size, [screen])
+Console.print("{popover.place_or_cover(request).rect.top}")  // 300, so its first row is at 306
+
+submenu = popover.place_or_cover(Request { ..request, shift: -6 })
+Console.print("{submenu.rect.top}")  // 294, so its first row is at 300 too
+```
+
+In JavaScript that's `{ ...request, shift: -6 }`, and in Python, `request._replace(shift=-6)`. A submenu's request starts with a shift of 0, whatever its parent's was.
+
+- **Which way.** On the top or bottom, a positive shift is to the right. On the left or right, it's downward. That's so for every alignment. It counts from where `align` puts the panel, with any overhang for the arrow, and never changes how far the panel stands off.
+- **It's a preference.** The panel is shifted first, and then slides to stay in view. So for a row 2 from the top of the screen, this submenu opens at 0. A shrunk or forced panel is shifted too.
+- **It stops at the anchor's corner.** However large it is, a shift moves the panel only until the two meet at a corner, so it never parts them.
+- **The arrow** aims at the real anchor, from where the panel ends up. If it can't reach the anchor from there and stay off the corners, it's left out.
+- **With regions to avoid,** the panel starts from the shifted spot, and of clear rectangles of the same size it takes the nearest to that. So a shift may then change its side or size too.
 
 ## Avoiding regions
 Clips only trim the edges of the screen. To keep a panel off something in the middle, such as a floating toolbar, a video or an earlier menu, list its rectangle in `avoid`.
@@ -96,7 +121,7 @@ Console.print("{stuck.rect.left}, covering {stuck.covered}")  // 240, covering [
 Set `min_size`, or the panel will shrink to a sliver before it covers a region. For a submenu, add `avoid` to the request that `Request.submenu` returns, and raise its smallest height to that of a row or two.
 
 - **What counts.** A panel covers a region if they share some area. Touching doesn't count, nor do the gap and the arrow. A region that holds the whole anchor is ignored, so you can pass every toolbar and open menu, even the one that the panel opens from. Regions may overlap, or be out of view.
-- **On one side,** the panel may slide along that side and shrink in either direction, but never stands further off. If it would face its anchor with nothing to avoid, it still has to, along at least half that length. A rectangle that keeps to this, and covers no region, is *clear*. The panel takes the largest in area, then the widest, the tallest, the nearest to its alignment, and the one further left or up.
+- **On one side,** the panel may slide along that side and shrink in either direction, but never stands further off. If it would face its anchor with nothing to avoid, it still has to, along at least half that length. A rectangle that keeps to this, and covers no region, is *clear*. The panel takes the largest in area, then the widest, the tallest, the nearest to its alignment with any shift, and the one further left or up.
 - **Between sides,** the rules above decide, using those sizes. So it slides before it flips, and flips before it shrinks. A side that would have room, but has no clear rectangle, loses as `blocked`. A rejection's `room` takes no account of regions.
 - **If no permitted side is clear,** `place` fails. `place_or_cover` answers as if there were nothing to avoid, and `covered` has the positions in `avoid` of the regions that the panel hides, from 0 and in order, so that you can fade them out.
 - **As its anchor moves,** a panel may jump when it meets or clears a region. It doesn't slide any further to keep its arrow.
@@ -104,7 +129,7 @@ Set `min_size`, or the panel will shrink to a sliver before it covers a region. 
 A call with 200 regions takes a few milliseconds at worst, in JavaScript. There's no limit on their number, but the time can grow with its square.
 
 ## What's proved
-These hold for every request. The claims are in proved/, and their terms are in proved.stet. A panel is at *full size* if it's whole, or only cut down to the visible area. Its *usual rectangle* on a side is where it would be there with nothing to avoid. If that covers a region, only the side's clear rectangles count as room, or as places where it fits.
+These hold for every request. The claims are in proved/, and their terms are in proved.stet. A panel is at *full size* if it's whole, or only cut down to the visible area. Its *shifted spot* is where the alignment puts it, with any overhang for the arrow, moved by the shift but not past the anchor's corner. Its *usual rectangle* on a side is where it would be there with nothing to avoid. If that covers a region, only the side's clear rectangles count as room, or as places where it fits.
 
 **Size** (fitting.stet)
 - If any permitted side has room, the panel is placed on a permitted side, wholly inside every clip, and at least the gap away from its anchor.
@@ -116,20 +141,25 @@ These hold for every request. The claims are in proved/, and their terms are in 
 - If it can shrink to fit its previous side, it leaves only to be at full size, or to show more than twice as much.
 - No permitted side with room would show more of it, or more than twice as much if it kept its previous side.
 - Of sides where it would be the same size, it takes its previous side, or else its parent's, or else the first in `sides`.
-- If the anchor moves without changing size, the clips stay put, and the panel stays on one side, none of its edges moves further than the anchor did, or the other way. That leaves out the step in which `place_or_cover` starts or stops forcing it, and one before or after which an unforced panel's usual rectangle covers a region. It can jump then.
+- If the anchor moves without changing size, the clips stay put, and the panel stays on one side, none of its edges moves further than the anchor did, or the other way. That leaves out the step in which `place_or_cover` starts or stops forcing it, and one before or after which an unforced panel's usual rectangle covers a region. It can jump then, though with nothing to avoid, only if its size changes (shifting.stet).
 - Passing a placement back as `previous`, with nothing else changed, gives the same rectangle, side, arrow and flags.
 
 **Position and arrow** (position.stet, arrows.stet)
 - If any of the anchor is in the visible area, or only touches it, a panel that isn't forced faces it, if only at a corner, and stands off by exactly the gap plus the arrow's length.
-- Unless it has slid or shrunk to be clear, no other spot in view is nearer to that distance, or to the alignment that was asked for, with any overhang for the arrow. That holds for a forced panel too, and for an anchor that's out of view.
-- An arrow points at the anchor and stays off the corners, as near as it can to the middle of where the two face each other. Unless the panel is forced, or has slid or shrunk to be clear, it's left out only if no position on the panel's side would allow one.
+- Unless it has slid or shrunk to be clear, no other spot in view is nearer to that distance, or to its shifted spot. That holds for a forced panel too, and for an anchor that's out of view.
+- An arrow points at the anchor and stays off the corners, as near as it can to the middle of where the two face each other. Unless the panel is forced, it has one whenever it can where it is. If it also has no shift, and hasn't slid or shrunk to be clear, it's left out only if no position on the panel's side would allow one.
+
+**Shift** (shifting.stet)
+- With a shift of 0, the shifted spot is just where the alignment puts the panel.
+- Unless it has slid or shrunk to be clear, no spot in view that faces the anchor is nearer to the whole shift that was asked for.
+- With nothing to avoid, a shift changes neither the side, the size, the flags nor the reasons, from either placing call, and a call that fails does so in just the same way. The panel moves only along its side, no further than the shift, and never the other way.
 
 **Reasons** (reasons.stet)
 - Each side that lost is listed once, with the first reason that's true of it, and exactly the room that it had. That holds for a `NoRoom` and a forced panel too. If `place` fails, `place_or_cover` gives the reasons that it would with nothing to avoid.
 
 **Regions** (regions.stet)
 - `place` puts the panel on a clear rectangle, so it covers no region that counts. It succeeds whenever a permitted side has one.
-- Of its side's clear rectangles, it takes the largest, then the widest, the tallest, the nearest to its alignment, and the one further left or up.
+- Of its side's clear rectangles, it takes the largest, then the widest, the tallest, the nearest to its shifted spot, and the one further left or up.
 - If `place` fails, `place_or_cover` gives the very answer or failure that it would with nothing to avoid, but for `covered`. That always lists exactly the regions that count and that the panel covers, in order.
 - If the panel would cover no region with nothing to avoid, the regions don't change its rectangle, side, arrow or flags.
 - If `place_or_cover` would open it with nothing to avoid, it still does, inside every clip. Regions never force it, or put it over its anchor.
@@ -142,14 +172,14 @@ These hold for every request. The claims are in proved/, and their terms are in 
 
 **Other calls** (requests.stet)
 - `is_anchor_in_view` is true exactly when one piece of the anchor is inside every clip, with some width if the anchor has width, and some height if it has height. In a direction in which the anchor has no length, touching counts. So an anchor that has both is in view exactly when some of its area shows.
-- A `Request.submenu` opens to the left if its parent did, and otherwise to the right, whenever it fits against its row there at full size. It's then level with the row, unless that would put part of it out of view.
+- A `Request.submenu` has a shift of 0. It opens to the left if its parent did, and otherwise to the right, whenever it fits against its row there at full size. It's then level with the row, unless that would put part of it out of view.
 - With the `min_size` that `Request.submenu` gives for its size and clips, a submenu is narrower than `size` only if the visible area is, and then it's as wide as that. `place_or_cover` places it whenever a side is permitted and the visible area has width and height.
 
 It's also proved that `place` and `place_or_cover` always finish, and never panic (popover.stet). With regions they build lists, so all of this supposes that memory doesn't run out.
 
 ## What's only tested
 - Examples cover the wording of messages, a request's defaults, a submenu's exact `min_size`, and how a cascade made by `Request.submenu` turns around at the screen's edge.
-- That rejections come clockwise from the top is checked by tests/model.tests. It compares both placing calls and `is_anchor_in_view` with a search of every rectangle on a small screen, with regions and without, as a second opinion on the claims. It also checks that adding regions that a panel doesn't cover, to others that have moved it, changes nothing.
+- That rejections come clockwise from the top is checked by tests/model.tests. It compares both placing calls and `is_anchor_in_view` with a search of every rectangle on a small screen, with and without regions and shifts, as a second opinion on the claims. It also checks that adding regions that a panel doesn't cover, to others that have moved it, changes nothing.
 - The proofs stop at the Stet code. Calls from JavaScript and Python are tried by test/hosts.sh, which also times 200 regions in each.
 
 A rectangle's edges are checked at run time: they have to be in order and fit in 32 bits. Making one that breaks that is a panic in Stet, and passing one in from another language is an `InvalidArgument`.
