@@ -76,15 +76,16 @@ pub proof fn holds_steady_as_it_is_forced(request: Request, moved: Request, dx: 
     follows(first.rect, second.rect, dx, dy)
   }
 
+  // Forced or not, the panel is where it would slide to in the whole visible area.
   slides_into_view(request)
+
+  // So it is after the move, and only those two need comparing.
   slides_into_view(moved)
   if place_or_cover(request) returns first and place_or_cover(moved) returns second {
     prove if is_slid_into_view(request, first.side, first.rect)
         and is_slid_into_view(moved, first.side, second.rect)
         and is_same_size(first.rect, second.rect) {
       follows(first.rect, second.rect, dx, dy)
-    } by {
-      cases first.side
     }
   }
 }

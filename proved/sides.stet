@@ -225,8 +225,6 @@ proof fn usual_follows(request: Request, moved: Request, side: Side, dx: Int, dy
 
   claim if usual_rect(request, side) is some(first) and usual_rect(moved, side) is some(second) {
     follows(first, second, dx, dy)
-  } by {
-    cases side
   }
 }
 
