@@ -129,29 +129,40 @@ Set `min_size`, or the panel will shrink to a sliver before it covers a region. 
 A call with 200 regions takes a few milliseconds at worst, in JavaScript. There's no limit on their number, but the time can grow with its square.
 
 ## What's proved
-These hold for every request. The claims are in proved/, and their terms are in proved.stet. A panel is at *full size* if it's whole, or only cut down to the visible area. Its *shifted spot* is where the alignment puts it, with any overhang for the arrow, moved by the shift but not past the anchor's corner. Its *usual rectangle* on a side is where it would be there with nothing to avoid. If that covers a region, only the side's clear rectangles count as room, or as places where it fits.
+These hold for every request. The claims are in proved/, and their terms are in proved.stet. The rules below use these words:
+- A panel is at *full size* if it's whole, or only cut down to the visible area.
+- Its *shifted spot* is where the alignment puts it, with any overhang for the arrow, moved by the shift but not past the anchor's corner.
+- Its *usual rectangle* on a side is where it would be there with nothing to avoid.
+- A side *has room* if it can hold `min_size` in view, beyond the gap and the arrow. If the usual rectangle there covers a region, only the side's [clear rectangles](#avoiding-regions) count as room, or as places where the panel fits.
+
+The rules for size and side are for when some permitted side has room. If none has, see "Regions" and "With no room".
 
 **Size** (fitting.stet)
 - If any permitted side has room, the panel is placed on a permitted side, wholly inside every clip, and at least the gap away from its anchor.
 - It's whole if it could be whole on any permitted side, and at full size if it could be that. Otherwise it's as large as its side allows. It's never larger than `size`, nor shrunk below `min_size`.
 
 **Side** (sides.stet)
-- It keeps its previous side while it fits there at full size. Unless it stays on its previous side, a submenu takes its parent's side if it fits there at full size.
+- It keeps its previous side while it fits there at full size.
+- Unless it stays on its previous side, a submenu takes its parent's side if it fits there at full size, and that parent [gives a direction](#how-a-side-is-chosen).
 - Under a parent on the top or bottom, a submenu that prefers the left or right gets the very same answer as with no parent, from both placing calls, reasons and failures included.
 - If it can shrink to fit its previous side, it leaves only to be at full size, or to show more than twice as much.
 - No permitted side with room would show more of it, or more than twice as much if it kept its previous side.
 - Of sides where it would be the same size, it takes its previous side, or else its parent's, or else the first in `sides`.
-- If the anchor moves without changing size, the clips stay put, and the panel stays on one side, none of its edges moves further than the anchor did, or the other way. That leaves out the step in which `place_or_cover` starts or stops forcing it, and one before or after which an unforced panel's usual rectangle covers a region. It can jump then, though with nothing to avoid, only if its size changes (shifting.stet).
+
+**Holding steady** (sides.stet, shifting.stet)
+- If the anchor moves and the panel stays on one side, none of the panel's edges moves further than the anchor did, or the other way. The anchor has to keep its size, and nothing else in the request may change but `previous`, `parent` and `avoid`. So a new `shift`, `size` or clip can move it further.
+- There are two exceptions. A panel that isn't forced can jump if its usual rectangle covers a region, before or after the move. And a panel can jump as it starts or stops being forced. With nothing to avoid, it does that only if its size changes.
 - Passing a placement back as `previous`, with nothing else changed, gives the same rectangle, side, arrow and flags.
 
 **Position and arrow** (position.stet, arrows.stet)
 - If any of the anchor is in the visible area, or only touches it, a panel that isn't forced faces it, if only at a corner, and stands off by exactly the gap plus the arrow's length.
-- Unless it has slid or shrunk to be clear, no other spot in view is nearer to that distance, or to its shifted spot. That holds for a forced panel too, and for an anchor that's out of view.
-- An arrow points at the anchor and stays off the corners, as near as it can to the middle of where the two face each other. Unless the panel is forced, it has one whenever it can where it is. If it also has no shift, and hasn't slid or shrunk to be clear, it's left out only if no position on the panel's side would allow one.
+- Unless it has slid or shrunk to be clear, it's as near to that distance, and to its shifted spot, as it can be while staying in view. That holds for a forced panel too, and for an anchor that's out of view.
+- An arrow points at the anchor and stays off the corners, as near as it can to the middle of where the two face each other.
+- A panel that asks for an arrow, and isn't forced, has one if one can do that from where the panel ends up. A shift or a region can cost it its arrow. Otherwise the arrow is left out only if no position on the panel's side would allow one.
 
 **Shift** (shifting.stet)
 - With a shift of 0, the shifted spot is just where the alignment puts the panel.
-- Unless it has slid or shrunk to be clear, no spot in view that faces the anchor is nearer to the whole shift that was asked for.
+- Unless it has slid or shrunk to be clear, the panel gets as much of its shift as it can while staying in view and facing its anchor, if only at a corner. That may be none of it: a panel that's aligned to the start of a pointer already meets it at a corner, so a positive shift does nothing, unless the panel overhangs for an arrow.
 - With nothing to avoid, a shift changes neither the side, the size, the flags nor the reasons, from either placing call, and a call that fails does so in just the same way. The panel moves only along its side, no further than the shift, and never the other way.
 
 **Reasons** (reasons.stet)
@@ -172,7 +183,7 @@ These hold for every request. The claims are in proved/, and their terms are in 
 
 **Other calls** (requests.stet)
 - `is_anchor_in_view` is true exactly when one piece of the anchor is inside every clip, with some width if the anchor has width, and some height if it has height. In a direction in which the anchor has no length, touching counts. So an anchor that has both is in view exactly when some of its area shows.
-- A `Request.submenu` has a shift of 0. It opens to the left if its parent did, and otherwise to the right, whenever it fits against its row there at full size. It's then level with the row, unless that would put part of it out of view.
+- A `Request.submenu` has a shift of 0. If you place that request unchanged, it opens to the left if its parent did, and otherwise to the right, whenever it fits against its row there at full size. It's then level with the row, unless that would put part of it out of view. Once you change it, as by setting `previous`, `avoid` or `shift`, the general rules above decide.
 - With the `min_size` that `Request.submenu` gives for its size and clips, a submenu is narrower than `size` only if the visible area is, and then it's as wide as that. `place_or_cover` places it whenever a side is permitted and the visible area has width and height.
 
 It's also proved that `place` and `place_or_cover` always finish, and never panic (popover.stet). With regions they build lists, so all of this supposes that memory doesn't run out.
