@@ -1,5 +1,5 @@
 import popover {
-  Align, ArrowSize, Extent, Placement, Point, Rect, Request, Side, place, place_or_cover,
+  Align, ArrowSize, Extent, NoRoom, Placement, Point, Rect, Request, Side, place, place_or_cover,
 }
 import ./helpers { menu_at, reasons }
 
@@ -58,10 +58,39 @@ test "a shift counts from the overhang for the arrow" {
   expect placement.arrow?.offset == 24 and placement.arrow?.tip == Point { x: 308, y: 216 }
 }
 
-test "a panel keeps its shift, even if that loses its arrow" {
-  expect place_by_both(with_arrow(126)).arrow?.tip == Point { x: 380, y: 220 }
-  placement = place_by_both(with_arrow(127))
-  expect placement.rect == Rect.at(367, 226, 200, 100) and placement.arrow is none
+test "a small shift doesn't cost a caret or an icon its arrow" {
+  (width, shift, x, tip_x) = each((0, 1, 286, 300), (16, 12, 302, 316))
+  request = Request { ..with_arrow(shift), anchor: Rect.at(300, 200, width, 16), align: :start }
+  placement = place_by_both(request)
+  expect placement.rect == Rect.at(x, 222, 200, 100)
+  expect placement.arrow?.offset == 14 and placement.arrow?.tip == Point { x: tip_x, y: 216 }
+}
+
+test "a shift stops at the last spot from which the arrow can point at the anchor" {
+  (shift, x, offset, tip_x) =
+    each((126, 366, 14, 380), (127, 366, 14, 380), (1000, 366, 14, 380), (-127, 114, 186, 300))
+
+  placement = place_by_both(with_arrow(shift))
+  expect placement.rect == Rect.at(x, 226, 200, 100)
+  expect placement.arrow?.offset == offset and placement.arrow?.tip == Point { x: tip_x, y: 220 }
+}
+
+test "a downward shift stops for the arrow too" {
+  placement = place_by_both(Request { ..with_arrow(1000), sides: [:right] })
+  expect placement.rect == Rect.at(386, 206, 200, 100)
+  expect placement.arrow?.offset == 14 and placement.arrow?.tip == Point { x: 380, y: 220 }
+}
+
+test "a shift goes on to the anchor's corner if the panel's edge can't hold an arrow" {
+  (width, x, has_arrow) = each((27, 380, false), (28, 366, true))
+  placement = place_by_both(Request { ..with_arrow(1000), size: Extent { width, height: 100 } })
+  expect placement.rect == Rect.at(x, 226, width, 100)
+  expect (placement.arrow is not none) == has_arrow
+}
+
+test "a region beyond where a shift stops for the arrow isn't in the way" {
+  placement = place_by_both(Request { ..with_arrow(1000), avoid: [Rect.at(570, 280, 60, 60)] })
+  expect placement.rect == Rect.at(366, 226, 200, 100) and placement.arrow?.offset == 14
 }
 
 test "a panel's usual rectangle is the shifted one" {
@@ -111,12 +140,23 @@ test "a forced panel is shifted" {
   expect placement.side == :bottom and placement.is_forced
 }
 
-test "a shift stops where the panel meets its anchor at a corner" {
+test "a forced panel's shift stops at the same spot, though it has no arrow" {
+  arrow = ArrowSize { width: 12, length: 6 }
+  request = Request { ..on_a_low_screen(50, 1000), arrow, corner_radius: 8 }
+  expect place(request) fails NoRoom { .. }
+
+  placement = place_or_cover(request)
+  expect placement.rect == Rect.at(366, 20, 200, 100) and placement.side == :bottom
+  expect placement.is_forced and placement.arrow is none
+}
+
+test "with no arrow, a shift stops where the panel meets its anchor at a corner" {
   (shift, x, y) = each(
     (59, 299, 219),
     (61, 301, 220),
     (139, 379, 220),
     (141, 380, 220),
+    (1000, 380, 220),
     (0x7fff_ffff, 380, 220),
     (-139, 101, 100),
     (-141, 100, 100),
