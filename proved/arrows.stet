@@ -41,12 +41,11 @@ pub proof fn arrow_points_at_the_anchor(request: Request) {
 }
 
 // If the panel could have had an arrow anywhere on the side that it took, then it has one. That
-// leaves out a panel that's shifted, or has moved to be clear, which needn't slide for its arrow.
-// `arrow_aims_at_the_middle` says that those have one if they can where they are.
+// leaves out a panel that has moved to be clear, which needn't slide for its arrow.
+// `arrow_aims_at_the_middle` says that it has one if it can where it is.
 pub proof fn has_an_arrow_if_it_can(request: Request, side: Side, spot: Rect, aim: Int) {
   require is_free(request, side, spot) and is_allowed_size(request, spot)
   require is_good_aim(request, side, spot, aim) and is_unhindered(request, side)
-  require request.shift == 0
 
   claim if place(request).side == side { place(request).arrow is not none }
 

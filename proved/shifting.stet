@@ -58,6 +58,15 @@ spec fn is_only_moved(before: Answer, after: Answer, shift: Int) -> Bool {
     and follows(first.rect, second.rect, dx, dy)
 }
 
+// `place` gives the same answers, since a panel that has an arrow isn't forced.
+pub proof fn a_shift_never_costs_it_its_arrow(request: Request) {
+  require request.avoid.is_empty()
+
+  claim if place_or_cover(without_shift(request)) returns plain and plain.arrow is not none {
+    place_or_cover(request).arrow is not none
+  }
+}
+
 // This adds the step that `moves_no_further_than_its_anchor` leaves out, in which a panel starts or
 // stops being forced. If it keeps its size, no shift makes it jump then.
 pub proof fn holds_steady_as_it_is_forced(request: Request, moved: Request, dx: Int, dy: Int) {

@@ -288,7 +288,7 @@ fn expect_agreement(request: Request) {
   usual = usual_rect(request, side) else panic("the winner has no room")
   if expected_covered(request, usual).is_empty() {
     expect placement.rect == usual
-    if placement.arrow is none and request.shift == 0 {
+    if placement.arrow is none {
       // Sliding the panel elsewhere on this side wouldn't have saved the arrow.
       choices = spots(request, side, size)
       expect choices.all(rect => expected_arrow_offset(request, side, rect) is none)
