@@ -1,7 +1,7 @@
 # Notes
 
 ## Open questions about the spec
-- **May a large shift take a panel away from its anchor?** We say no, since rule 7 keeps it right next to the anchor. A shift stops where the two meet at a corner, so a panel 200 wide under (300, 200, 80, 20) starts between 100 and 380, whatever its shift. It stops there for a forced panel too, and for an anchor that's out of view. Otherwise the panel would jump as it stopped being forced, or as its anchor scrolled away, against rule 3.
+None.
 
 ## Rules that must always hold
 With regions to avoid, only a *clear rectangle* counts as room. That's one that covers no region, is inside its side's room, and is of a size that I allow. Its near edge is where it would be with nothing to avoid. If it would face the anchor then, even at a corner, it still does, along at least half that length. A region that holds the whole anchor is ignored everywhere.
@@ -12,7 +12,7 @@ With regions to avoid, only a *clear rectangle* counts as room. That's one that 
 4. My submenu opens in its parent's direction if it fits there, unless that would break rule 3. A parent on the top or bottom gives a direction only if the first of my `sides` is the top or bottom.
 5. The arrow points at the anchor and stays off the rounded corners.
 6. I'm told why each other side lost, and the reason is true.
-7. While its anchor is in the visible area or touches it, and a side has room, my panel is right next to the anchor, and faces it, if only at a corner. It's shifted as far as that allows, and then slides no further than it must to stay in view and clear at its size.
+7. While its anchor is in the visible area or touches it, and a side has room, my panel is right next to the anchor, and faces it, if only at a corner. It's shifted as far as that and rule 20 allow, and then slides no further than it must to stay in view and clear at its size.
 8. If my panel is shrunk, it's as large as its side allows: the largest in area, then the widest, then the tallest.
 9. Even a forced panel doesn't cover its anchor if a permitted side could hold it without its gap and arrow.
 10. Unless I set its smallest size myself, my submenu is narrower than I asked for only when the visible area is.
@@ -25,6 +25,8 @@ With regions to avoid, only a *clear rectangle* counts as room. That's one that 
 17. With a shift of 0, every answer is as it was before there were shifts.
 18. With nothing to avoid, a shift changes neither my panel's side, nor its size, nor the reasons.
 19. With nothing to avoid, a shift never moves my panel further than I asked, or the other way.
+20. If I ask for an arrow, and my panel's edge is long enough to hold one, a shift stops at the last spot from which the arrow can point at the anchor and stay off the corners. Otherwise it stops at the anchor's corner, even at a pointer. It stops at the same spot for a forced panel, and for an anchor that's out of view.
+21. A panel that isn't forced, and hasn't moved to be clear, goes without its arrow only if no position on its side would allow one. With nothing to avoid, a panel that has an arrow with no shift has one with any shift.
 
 ## Other rules
 - A panel whose anchor has left the visible area stays inside it, as near to its usual spot as it can. Its arrow may then stick out of that area, toward the anchor. If it doesn't face the anchor, it may slide the whole length of its side to be clear.
@@ -35,7 +37,7 @@ With regions to avoid, only a *clear rectangle* counts as room. That's one that 
 - A previous side, or a parent's, is ignored if it isn't permitted.
 - The arrow aims at the middle of the stretch where the panel and the anchor face each other, or as near as the corners allow. The anchor's very edge counts as the anchor.
 - A panel that's aligned to the start or end of a small anchor overhangs it, so that the arrow can reach the anchor's middle.
-- A panel doesn't change sides, or give up any of its shift, to keep its arrow. If the arrow can't both point at the anchor and stay off the corners, it's left out.
+- A panel doesn't change sides to keep its arrow. If the arrow can't both point at the anchor and stay off the corners, it's left out.
 - The arrow's length is kept clear even when the arrow is left out, so that the panel doesn't jump.
 - A middle that falls between two coordinates is rounded toward the left or the top.
 - A rejection gives its side's room even if that side isn't permitted. The room may have no width or height.
@@ -43,4 +45,4 @@ With regions to avoid, only a *clear rectangle* counts as room. That's one that 
 - Half of an odd facing length is rounded up, so a panel that would face 81 of its anchor has to face 41.
 - A panel with no width or height covers nothing. So if `min_size` allows that, the panel shrinks to nothing before it covers a region.
 - A region that's listed twice is reported at both positions.
-- If a shift stops at the anchor's corner, that's the spot that clear rectangles are measured from.
+- Clear rectangles are measured from where the shift stops for a panel of their own length. So for one that's too short to hold the arrow, that can be the anchor's corner.

@@ -91,8 +91,8 @@ In JavaScript that's `{ ...request, shift: -6 }`, and in Python, `request._repla
 
 - **Which way.** On the top or bottom, a positive shift is to the right. On the left or right, it's downward. That's so for every alignment. It counts from where `align` puts the panel, with any overhang for the arrow, and never changes how far the panel stands off.
 - **It's a preference.** The panel is shifted first, and then slides to stay in view. So for a row 2 from the top of the screen, this submenu opens at 0. A shrunk or forced panel is shifted too.
-- **It stops at the anchor's corner.** However large it is, a shift moves the panel only until the two meet at a corner, so it never parts them.
-- **The arrow** aims at the real anchor, from where the panel ends up. If it can't reach the anchor from there and stay off the corners, it's left out.
+- **It stops before it costs the arrow.** If you ask for an arrow, and the panel's edge is long enough to hold one, a shift stops at the last spot from which the arrow can point at the anchor and stay off the corners. The arrow aims at the real anchor, from where the panel ends up.
+- **Otherwise it stops at the anchor's corner,** so it never parts the two, even at a pointer. Either way, it stops at the same spot for a forced panel, and for an anchor that's out of view.
 - **With regions to avoid,** the panel starts from the shifted spot, and of clear rectangles of the same size it takes the nearest to that. So a shift may then change its side or size too.
 
 ## Avoiding regions
@@ -131,7 +131,7 @@ A call with 200 regions takes a few milliseconds at worst, in JavaScript. There'
 ## What's proved
 These hold for every request. The claims are in proved/, and their terms are in proved.stet. The rules below use these words:
 - A panel is at *full size* if it's whole, or only cut down to the visible area.
-- Its *shifted spot* is where the alignment puts it, with any overhang for the arrow, moved by the shift but not past the anchor's corner.
+- Its *shifted spot* is where the alignment puts it, with any overhang for the arrow, moved by the shift until that [stops](#shifting-a-panel), for the arrow or at the anchor's corner.
 - Its *usual rectangle* on a side is where it would be there with nothing to avoid.
 - A side *has room* if it can hold `min_size` in view, beyond the gap and the arrow. If the usual rectangle there covers a region, only the side's [clear rectangles](#avoiding-regions) count as room, or as places where the panel fits.
 
@@ -158,11 +158,12 @@ The rules for size and side are for when some permitted side has room. If none h
 - If any of the anchor is in the visible area, or only touches it, a panel that isn't forced faces it, if only at a corner, and stands off by exactly the gap plus the arrow's length.
 - Unless it has slid or shrunk to be clear, it's as near to that distance, and to its shifted spot, as it can be while staying in view. That holds for a forced panel too, and for an anchor that's out of view.
 - An arrow points at the anchor and stays off the corners, as near as it can to the middle of where the two face each other.
-- A panel that asks for an arrow, and isn't forced, has one if one can do that from where the panel ends up. A shift or a region can cost it its arrow. Otherwise the arrow is left out only if no position on the panel's side would allow one.
+- A panel that asks for an arrow, and isn't forced, has one if one can do that from where the panel ends up. Moving to be clear of a region can cost it its arrow. Otherwise, whatever the shift, the arrow is left out only if no position on the panel's side would allow one.
 
 **Shift** (shifting.stet)
 - With a shift of 0, the shifted spot is just where the alignment puts the panel.
-- Unless it has slid or shrunk to be clear, the panel gets as much of its shift as it can while staying in view and facing its anchor, if only at a corner. That may be none of it: a panel that's aligned to the start of a pointer already meets it at a corner, so a positive shift does nothing, unless the panel overhangs for an arrow.
+- Unless it has slid or shrunk to be clear, the panel gets as much of its shift as it can while staying in view and facing its anchor, if only at a corner. If it asks for an arrow that its edge can hold, it also stays where that can point at the anchor. It may get none of its shift: a panel that's aligned to the start of a pointer is already at that limit, so a positive shift does nothing.
+- With nothing to avoid, a panel that has an arrow with no shift has one with any shift.
 - With nothing to avoid, a shift changes neither the side, the size, the flags nor the reasons, from either placing call, and a call that fails does so in just the same way. The panel moves only along its side, no further than the shift, and never the other way.
 
 **Reasons** (reasons.stet)

@@ -28,27 +28,25 @@ pub fn position(request: Request, side: Side, size: Extent, area: Rect) -> Rect 
   area.slide_in(x, y, size)
 }
 
-// Returns where a panel of this length aims to start, along its anchor. A shift stops where the two
-// meet at a corner, so that it never parts them.
+// Returns where a panel of this length aims to start, along its anchor. A shift stops at the last
+// spot from which the arrow can reach the anchor, or with no arrow, where the two meet at a corner.
 pub fn shifted_start(request: Request, side: Side, length: Length) -> Int {
   anchor = request.anchor.along(side)
-  (aligned_start(request, anchor, length) + request.shift).clamp(anchor.start - length, anchor.end)
-}
-
-// Returns where it would start with no shift. It overhangs a small anchor by enough for the arrow
-// to clear the corner and still reach the anchor's middle.
-fn aligned_start(request: Request, anchor: Span, length: Length) -> Int {
-  overhang = if request.arrow is some(size) and 2 * arrow_inset(request, size) <= length {
+  inset = if request.arrow is some(size) and 2 * arrow_inset(request, size) <= length {
     arrow_inset(request, size)
   } else {
     0
   }
 
-  match request.align {
-    :start => min(anchor.start, anchor.middle() - overhang)
+  // It overhangs a small anchor by enough for the arrow to clear the corner and still reach the
+  // anchor's middle.
+  aligned = match request.align {
+    :start => min(anchor.start, anchor.middle() - inset)
     :center => anchor.middle() - length / 2
-    :end => max(anchor.end, anchor.middle() + overhang) - length
+    :end => max(anchor.end, anchor.middle() + inset) - length
   }
+
+  (aligned + request.shift).clamp(anchor.start + inset - length, anchor.end - inset)
 }
 
 // Aims the arrow at the middle of the stretch where the panel and the anchor face each other, or as

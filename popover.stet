@@ -49,7 +49,8 @@ pub data Request {
   // anchor is ignored.
   avoid: List<Rect> = [],
   // How far to move the panel along its side, from where `align` puts it. A positive shift is to
-  // the right, or downward. It stops where the panel meets its anchor at a corner.
+  // the right, or downward. It stops at the last spot from which the arrow can point at the anchor.
+  // With no arrow, or an edge that's too short for one, it stops at the anchor's corner.
   shift: Coordinate = 0,
 }
 

@@ -83,10 +83,13 @@ proof fn slides_least(request: Request, side: Side, size: Extent, room: Rect, sp
   }
 }
 
-// How far along its side `rect` is from the shifted spot, which is never past the anchor's corner.
+// How far along its side `rect` is from the shifted spot. That's never past the last spot from
+// which an arrow could point at the anchor, or past the anchor's corner if the edge holds no arrow.
 spec fn slide(request: Request, side: Side, rect: Rect) -> Int {
-  past_the_end = start_of(rect, side) - end_of(request.anchor, side)
-  past_the_start = end_of(rect, side) - start_of(request.anchor, side)
+  (start, end) = (start_of(rect, side), end_of(rect, side))
+  inset = first_arrow_offset(request, end - start) else 0
+  past_the_end = start + inset - end_of(request.anchor, side)
+  past_the_start = end - inset - start_of(request.anchor, side)
   max(past_the_end, min(past_the_start, misalignment(request, side, rect) - request.shift))
 }
 

@@ -11,11 +11,21 @@ pub proof fn aims_for_its_alignment_with_no_shift(request: Request, side: Side, 
   claim slide(request, side, rect) == misalignment(request, side, rect)
 }
 
-// `spot` is any other place in view that faces the anchor, if only at a corner.
-pub proof fn is_shifted_as_far_as_it_may(request: Request, side: Side, spot: Rect) {
+// Whether a panel at `rect` faces its anchor, if only at a corner. If it asks for an arrow, and its
+// edge can hold one, that has to be able to point at the anchor, at `aim`.
+spec fn is_attached(request: Request, side: Side, rect: Rect, aim: Int) -> Bool {
+  if first_arrow_offset(request, end_of(rect, side) - start_of(rect, side)) is none {
+    facing(request, side, rect) >= 0
+  } else {
+    is_good_aim(request, side, rect, aim)
+  }
+}
+
+// `spot` is any other place in view that a shift may take the panel to.
+pub proof fn is_shifted_as_far_as_it_may(request: Request, side: Side, spot: Rect, aim: Int) {
   require is_visible(request, spot)
   require is_unhindered(request, side) or not (place(request) returns _)
-  require facing(request, side, spot) >= 0
+  require is_attached(request, side, spot, aim)
 
   claim if place_or_cover(request) returns placement
       and placement.side == side
@@ -27,14 +37,14 @@ pub proof fn is_shifted_as_far_as_it_may(request: Request, side: Side, spot: Rec
   slides_no_further_than_it_must(request, side, spot)
   if place_or_cover(request) returns placement and is_same_size(placement.rect, spot) {
     if is_nearest(request, side, placement.rect, spot) {
-      is_nearest_to_the_shift(request, side, placement.rect, spot)
+      is_nearest_to_the_shift(request, side, placement.rect, spot, aim)
     }
   }
 }
 
-proof fn is_nearest_to_the_shift(request: Request, side: Side, rect: Rect, spot: Rect) {
+proof fn is_nearest_to_the_shift(request: Request, side: Side, rect: Rect, spot: Rect, aim: Int) {
   require is_same_size(rect, spot) and is_nearest(request, side, rect, spot)
-  require facing(request, side, spot) >= 0
+  require is_attached(request, side, spot, aim)
 
   claim (misalignment(request, side, rect) - request.shift).abs()
     <= (misalignment(request, side, spot) - request.shift).abs()

@@ -251,14 +251,16 @@ fn misalignment(request: Request, side: Side, rect: Rect) -> Int {
 }
 
 // How far it is from the shifted spot. That's found a step at a time, from where `align` would have
-// the panel, and a step that would part it from its anchor isn't taken.
+// the panel, and a step that would part it or its arrow from its anchor isn't taken.
 fn slide(request: Request, side: Side, rect: Rect) -> Int {
   (start, _, end) = landmarks(rect, side)
   (from, _, to) = landmarks(request.anchor, side)
+  aims = aims_off_the_corners(request, side, rect)
   var to_spot = -misalignment(request, side, rect)
   for _ in 0..request.shift.abs() {
     next = to_spot + request.shift.sign()
-    if start + next <= to and from <= end + next { to_spot = next }
+    keeps_arrow = aims.is_empty() or aims.any(aim => from <= aim + next <= to)
+    if keeps_arrow and start + next <= to and from <= end + next { to_spot = next }
   }
 
   -to_spot

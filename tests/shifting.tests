@@ -179,3 +179,9 @@ test "a panel with a large shift doesn't jump as it stops being forced" {
   expect previous.is_forced and previous.rect == Rect.at(380, 20, 200, 100)
   expect place_by_both(Request { ..on_a_low_screen(0, 300), previous }).rect == previous.rect
 }
+
+test "a shift stops at the same spot for the arrow when the anchor is out of view" {
+  request = Request { ..with_arrow(1000), anchor: Rect.at(300, -50, 80, 20) }
+  expect not request.is_anchor_in_view()
+  expect place_by_both(request).rect == Rect.at(366, 0, 200, 100)
+}
