@@ -1,4 +1,4 @@
-import popover { Extent, Length, Placement, Rect, Request, Side, place, place_or_cover }
+import popover { Extent, Length, Placement, Reason, Rect, Request, Side, place, place_or_cover }
 import ./helpers { menu_at, reasons }
 
 // A submenu of the second row of its parent.
@@ -50,9 +50,7 @@ test "a submenu that's taller than the screen still follows its parent" {
 
 test "a submenu that's too wide for both sides overlaps its parent" {
   request = phone_submenu(200, 100)
-  message = "{place(request).rect}" catch no_room { "{no_room}" }
-  expect message
-    == "can't place the panel (top: not permitted, right: no room, bottom: not permitted, left: no room)"
+  expect_no_room_on_either_side(request)
 
   placement = place_or_cover(request)
   expect placement.rect == Rect.at(120, 100, 200, 100) and placement.side == :right
@@ -99,6 +97,48 @@ test "a caller can still let a submenu be narrowed" {
   request = Request { ..phone_submenu(200, 100), min_size: Extent { width: 1, height: 1 } }
   expect place(request).rect == Rect.at(310, 100, 10, 100)
   expect place_or_cover(request) == place(request)
+}
+
+// This was made before its items had loaded. There's 110 to the right of its row, and 10 to the
+// left.
+fn loading_submenu() -> Request {
+  submenu_on(Rect.at(0, 0, 320, 600), Rect.at(10, 100, 200, 20), 100, 100)
+}
+
+fn expect_no_room_on_either_side(request: Request) {
+  message = "{place(request).rect}" catch no_room { "{no_room}" }
+  expect message
+    == "can't place the panel (top: not permitted, right: no room, bottom: not permitted, left: no room)"
+}
+
+test "a submenu whose size is changed isn't narrowed" {
+  request = Request { ..loading_submenu(), size: Extent { width: 250, height: 100 } }
+  placement = place_or_cover(request)
+  expect placement.rect == Rect.at(70, 100, 250, 100) and placement.side == :right
+  expect placement.is_forced and not placement.is_shrunk
+  expect_no_room_on_either_side(request)
+}
+
+test "a submenu that's given a narrower clip still opens" {
+  request = Request { ..loading_submenu(), clips: [Rect.at(0, 0, 99, 600)] }
+  placement = place_or_cover(request)
+  expect placement.rect == Rect.at(0, 100, 99, 100) and placement.side == :left
+  expect placement.is_forced and placement.is_shrunk
+  expect_no_room_on_either_side(request)
+}
+
+test "a submenu whose size is changed keeps to a smallest size that its caller sets" {
+  (width, height, reason) = each((1, 1, Reason.less_room), (105, 20, :no_room), (100, 1, :no_room))
+  request = Request {
+    ..loading_submenu(),
+    size: Extent { width: 250, height: 100 },
+    min_size: Extent { width, height },
+  }
+
+  placement = place(request)
+  expect placement.rect == Rect.at(210, 100, 110, 100) and placement.side == :right
+  expect placement.is_shrunk and reasons(placement).has((:left, reason))
+  expect place_or_cover(request) == placement
 }
 
 test "a dropdown's submenu opens beside its row, though it could open downward as a last resort" {
