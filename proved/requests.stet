@@ -42,15 +42,31 @@ pub proof fn submenu_opens_beside_its_row(
   }
 }
 
-// The caller may change the rest of the request, such as its sides, gap or previous placement.
+// Nothing in the request remembers the size or the clips that it was made with, so every call
+// answers as it would for a new one.
+pub proof fn changed_submenu_is_the_same_as_a_new_one(
+  parent: Placement,
+  row: Rect,
+  first_size: Extent,
+  first_clips: List<Rect>,
+  size: Extent,
+  clips: List<Rect>,
+) {
+  claim Request { ..Request.submenu(parent, row, first_size, first_clips), size, clips }
+    == Request.submenu(parent, row, size, clips)
+}
+
+// The caller may change all of the request but its `min_size`, even its size and its clips.
 // `spot` is any place in view.
 pub proof fn submenu_is_narrowed_only_by_the_visible_area(
   parent: Placement,
   row: Rect,
+  first_size: Extent,
+  first_clips: List<Rect>,
   request: Request,
   spot: Rect,
 ) {
-  require request.min_size == Request.submenu(parent, row, request.size, request.clips).min_size
+  require request.min_size == Request.submenu(parent, row, first_size, first_clips).min_size
   require is_visible(request, spot)
 
   claim if place_or_cover(request) returns placement {
