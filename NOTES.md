@@ -15,7 +15,7 @@ With regions to avoid, only a *clear rectangle* counts as room. That's one that 
 7. While its anchor is in the visible area or touches it, and a side has room, my panel is right next to the anchor, and faces it, if only at a corner. It's shifted as far as that and rule 20 allow, and then slides no further than it must to stay in view and clear at its size.
 8. If my panel is shrunk, it's as large as its side allows: the largest in area, then the widest, then the tallest.
 9. Even a forced panel doesn't cover its anchor if a permitted side could hold it without its gap and arrow.
-10. Unless I set its smallest size myself, my submenu is narrower than I asked for only when the visible area is.
+10. Unless I set its smallest size myself, my submenu is narrower than I asked for only when the visible area is, even after I change its size or clips. It then gets the same answer as a new request made with them.
 11. An anchor that has width and height is in view exactly when some of its area shows.
 12. A submenu that prefers the left or right, under a parent on the top or bottom, is placed just as it would be with no parent.
 13. If any permitted side has a clear rectangle, my panel covers no region. Otherwise `place` fails, and `place_or_cover` gives the answer that it would give with nothing to avoid, and tells me exactly which regions that covers.

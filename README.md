@@ -54,12 +54,12 @@ For JavaScript, build the package with `stet build --lib js popover.stet -o dist
 | `align` | `:center` | Or `:start` or `:end`, to line up the left or top edges, or the right or bottom ones. If an arrow is asked for, the panel overhangs a small anchor so that the arrow can reach its middle. |
 | `gap` | 0 | The space between the anchor and the panel, or its arrow's tip. |
 | `arrow`, `corner_radius` | none, 0 | The arrow's width and length, and the radius of the corners that it stays off. |
-| `min_size` | 1 by 1 | The smallest that the panel can be read at. With the default it can shrink to a sliver, so set this. Set it to `size` to forbid shrinking. |
+| `min_size` | 1 by 1 | The smallest that the panel can be read at. With the default it can shrink to a sliver, so set this. Set it to `size` to forbid shrinking. If it's none, only the visible area may narrow the panel. |
 | `previous`, `parent` | none | This panel's last placement, and its parent menu's. |
 | `avoid` | none | The regions that the panel should stay off. See [Avoiding regions](#avoiding-regions). |
 | `shift` | 0 | How far to move the panel along its side: right or down, or left or up if it's negative. See [Shifting a panel](#shifting-a-panel). |
 
-Narrowing a menu cuts off its labels, so `Request.submenu` sets `min_size` for you. Its width is the submenu's own, or the visible area's if that's less, and at least 1. Its height is 1. You can still set another. If the submenu's size or clips change, call `Request.submenu` again, so that its `min_size` follows them.
+Narrowing a menu cuts off its labels, so `Request.submenu` sets `min_size` to none, which is `null` in JavaScript and `None` in Python. The smallest size is then worked out on each call. Its width is the submenu's own, or the visible area's if that's less, and at least 1. Its height is 1. So you can change the request's size or clips, as when its items load. If you set your own `min_size`, even 1 by 1, that counts instead.
 
 A `Placement` has the panel's `rect` and `side`, `is_shrunk`, `is_forced`, the `arrow` (its `offset` along the edge and its `tip`), `rejections`, with a reason and the free room for each of the other three sides, and `covered`, the regions that it hides.
 
@@ -185,12 +185,13 @@ The rules for size and side are for when some permitted side has room. If none h
 **Other calls** (requests.stet)
 - `is_anchor_in_view` is true exactly when one piece of the anchor is inside every clip, with some width if the anchor has width, and some height if it has height. In a direction in which the anchor has no length, touching counts. So an anchor that has both is in view exactly when some of its area shows.
 - A `Request.submenu` has a shift of 0. If you place that request unchanged, it opens to the left if its parent did, and otherwise to the right, whenever it fits against its row there at full size. It's then level with the row, unless that would put part of it out of view. Once you change it, as by setting `previous`, `avoid` or `shift`, the general rules above decide.
-- With the `min_size` that `Request.submenu` gives for its size and clips, a submenu is narrower than `size` only if the visible area is, and then it's as wide as that. `place_or_cover` places it whenever a side is permitted and the visible area has width and height.
+- Changing its size or clips gives the very request that `Request.submenu` would make with them.
+- Whatever you change but its `min_size`, a submenu is narrower than `size` only if the visible area is, and then it's as wide as that. `place_or_cover` places it whenever a side is permitted and the visible area has width and height.
 
 It's also proved that `place` and `place_or_cover` always finish, and never panic (popover.stet). With regions they build lists, so all of this supposes that memory doesn't run out.
 
 ## What's only tested
-- Examples cover the wording of messages, a request's defaults, a submenu's exact `min_size`, and how a cascade made by `Request.submenu` turns around at the screen's edge.
+- Examples cover the wording of messages, a request's defaults, and how a cascade made by `Request.submenu` turns around at the screen's edge.
 - That rejections come clockwise from the top is checked by tests/model.tests. It compares both placing calls and `is_anchor_in_view` with a search of every rectangle on a small screen, with and without regions and shifts, as a second opinion on the claims. It also checks that adding regions that a panel doesn't cover, to others that have moved it, changes nothing.
 - The proofs stop at the Stet code. Calls from JavaScript and Python are tried by test/hosts.sh, which also times 200 regions in each.
 

@@ -28,7 +28,8 @@ pub fn covered(request: Request, rect: Rect) -> List<Int> {
 
 // Slides and shrinks a panel on its side until it's clear. Returns none if the side is blocked.
 pub fn keep_clear(request: Request, usual: Candidate) -> Candidate? {
-  proved require usual.room.can_hold(usual.size) and choice.is_large_enough(request, usual.size)
+  proved require usual.room.can_hold(usual.size)
+  proved require choice.is_large_enough(request, usual.size, usual.size.width)
   proved require near_edge(usual.room, usual.side) >= near_limit(request, usual.side)
 
   claim is_best(request, usual, result)
@@ -200,7 +201,7 @@ fn fit(request: Request, side: Side, area: Rect, most: Extent, facing: Int) -> C
   }
 
   size = area.limit(most)
-  if not choice.is_large_enough(request, size) { return none }
+  if not choice.is_large_enough(request, size, most.width) { return none }
   if facing < 0 { return Candidate { side, room: area, size } }
 
   // This is how far the panel may stick out past either end of the anchor.
@@ -266,8 +267,13 @@ spec fn fits(
   spot: Rect,
 ) -> Bool {
   reaches(area, side, spot)
-    and min(request.min_size.width, request.size.width) <= spot.width() <= most.width
-    and min(request.min_size.height, request.size.height) <= spot.height() <= most.height
+    and spot.width() <= most.width
+    and spot.height() <= most.height
+    and choice.is_large_enough(
+      request,
+      Extent { width: spot.width(), height: spot.height() },
+      most.width,
+    )
     and (facing < 0 or 2 * facing_of(request, side, spot) >= facing)
 }
 
@@ -300,7 +306,7 @@ pub spec fn is_within(request: Request, usual: Candidate, offer: Candidate) -> B
     and offer.room.can_hold(offer.size)
     and offer.size.width <= usual.size.width
     and offer.size.height <= usual.size.height
-    and choice.is_large_enough(request, offer.size)
+    and choice.is_large_enough(request, offer.size, usual.size.width)
 }
 
 // Whether `offer` is the best option, or none if there isn't one.

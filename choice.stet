@@ -1,7 +1,7 @@
 // Decides which side of the anchor a panel goes on, and says why the others lost.
 
 import ./avoiding
-import ./geometry { Extent, Rect, Side }
+import ./geometry { Extent, Length, Rect, Side }
 import ./layout
 import ./popover { Reason, Rejection, Request }
 
@@ -77,7 +77,7 @@ pub fn parent_direction(request: Request) -> Side? {
 // the anchor by giving up its gap comes first, then its previous side, and then the roomiest.
 pub fn forced_winner(request: Request) -> Candidate? {
   visible = try geometry.visible_area(request.clips)
-  size = try size_in(request, visible)
+  size = try size_in(request, visible, visible)
   permitted = Side.all.filter(side => request.sides.has(side))
   best = try permitted.max_by(
     side => (
@@ -99,22 +99,26 @@ fn candidate(request: Request, visible: Rect?, side: Side) -> Candidate? {
 pub fn usual_candidate(request: Request, visible: Rect?, side: Side) -> Candidate? {
   if not request.sides.has(side) { return none }
   room = try room_on(request, visible, side)
-  Candidate { side, room, size: try size_in(request, room) }
+  Candidate { side, room, size: try size_in(request, try visible, room) }
 }
 
 fn room_on(request: Request, visible: Rect?, side: Side) -> Rect? {
   (try visible).beside(request.anchor, side, layout.distance(request))
 }
 
-// Returns the size that the panel would have in this area, or none if that's too small for it.
-fn size_in(request: Request, area: Rect) -> Extent? {
+// Returns the size that the panel would have in this part of the visible area, or none if that's
+// too small for it.
+fn size_in(request: Request, visible: Rect, area: Rect) -> Extent? {
   size = area.limit(request.size)
-  if is_large_enough(request, size) { size } else { none }
+  if is_large_enough(request, size, visible.limit(request.size).width) { size } else { none }
 }
 
-pub fn is_large_enough(request: Request, size: Extent) -> Bool {
-  is_wide_enough = size.width >= min(request.min_size.width, request.size.width)
-  is_tall_enough = size.height >= min(request.min_size.height, request.size.height)
+// `full_width` is what the visible area leaves of the panel's width. With no `min_size`, it has to
+// keep all of that.
+pub fn is_large_enough(request: Request, size: Extent, full_width: Length) -> Bool {
+  least = request.min_size else Extent { width: max(full_width, 1), height: 1 }
+  is_wide_enough = size.width >= min(least.width, request.size.width)
+  is_tall_enough = size.height >= min(least.height, request.size.height)
   is_wide_enough and is_tall_enough
 }
 

@@ -39,7 +39,9 @@ pub data Request {
   // The radius of the panel's corners, which the arrow stays off.
   corner_radius: Length = 0,
   // The smallest that the panel may be shrunk to. Set it to `size` for one that mustn't shrink.
-  min_size: Extent = Extent { width: 1, height: 1 },
+  // If it's none, as for a submenu, only the visible area may narrow the panel, and its smallest
+  // height is 1.
+  min_size: Extent? = Extent { width: 1, height: 1 },
   // Where this panel was last placed, if it's already open. It keeps that side while it can.
   previous: Placement? = none,
   // For a submenu, where its parent menu is. It carries on in the same direction while it can.
@@ -63,9 +65,15 @@ export fn Request.submenu(
   size: Extent,
   clips: [Rect],
 ) -> Request {
-  width = geometry.visible_area(clips)?.limit(size).width else 0
-  min_size = Extent { width: max(width, 1), height: 1 }
-  Request { anchor: row, size, clips, sides: [:right, :left], align: :start, min_size, parent }
+  Request {
+    anchor: row,
+    size,
+    clips,
+    sides: [:right, :left],
+    align: :start,
+    min_size: none,
+    parent,
+  }
 }
 
 // Whether some of the anchor shows. In a direction in which it has no length, as with a pointer or

@@ -70,21 +70,29 @@ spec fn is_whole(request: Request, rect: Rect) -> Bool {
   width_of(rect) == request.size.width and height_of(rect) == request.size.height
 }
 
+// Whether the panel has all of its width, or else all of the visible area's.
+spec fn is_full_width(request: Request, rect: Rect) -> Bool {
+  fills_width = any clip in request.clips { clip.left == rect.left }
+    and any clip in request.clips { clip.right == rect.right }
+  width_of(rect) == request.size.width or fills_width
+}
+
+spec fn is_full_height(request: Request, rect: Rect) -> Bool {
+  fills_height = any clip in request.clips { clip.top == rect.top }
+    and any clip in request.clips { clip.bottom == rect.bottom }
+  height_of(rect) == request.size.height or fills_height
+}
+
 spec fn is_allowed_size(request: Request, rect: Rect) -> Bool {
-  min(request.min_size.width, request.size.width) <= width_of(rect) <= request.size.width
-    and min(request.min_size.height, request.size.height) <= height_of(rect) <= request.size.height
+  least = request.min_size else Extent { width: 1, height: 1 }
+  min(least.width, request.size.width) <= width_of(rect) <= request.size.width
+    and min(least.height, request.size.height) <= height_of(rect) <= request.size.height
+    and if request.min_size is none { is_full_width(request, rect) }
 }
 
 // Whether the panel is whole, except in a direction in which it fills the visible area.
 spec fn is_full_size(request: Request, rect: Rect) -> Bool {
-  clips = request.clips
-  fills_width = any clip in clips { clip.left == rect.left }
-    and any clip in clips { clip.right == rect.right }
-  fills_height = any clip in clips { clip.top == rect.top }
-    and any clip in clips { clip.bottom == rect.bottom }
-  is_allowed_size(request, rect)
-    and (width_of(rect) == request.size.width or fills_width)
-    and (height_of(rect) == request.size.height or fills_height)
+  is_allowed_size(request, rect) and is_full_width(request, rect) and is_full_height(request, rect)
 }
 
 spec fn overlaps(a: Rect, b: Rect) -> Bool {

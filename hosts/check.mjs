@@ -43,6 +43,15 @@ for (const shift of [0.5, NaN, 2 ** 31, -(2 ** 31) - 1]) {
   assert.throws(() => place({ ...dropdown, shift }), InvalidArgument);
 }
 
+// A submenu's smallest width follows its size, even through JSON, unless its caller sets one.
+const phone = [Rect.at(0, 0, 320, 600)];
+const loading = Request.submenu(menu, Rect.at(10, 100, 200, 20), { width: 100, height: 100 }, phone);
+const loaded = JSON.parse(JSON.stringify({ ...loading, size: { width: 250, height: 100 } }));
+assert.deepEqual(placeOrCover(loaded).rect, Rect.at(70, 100, 250, 100));
+for (const minSize of [{ width: 1, height: 1 }, undefined]) {
+  assert.deepEqual(placeOrCover({ ...loaded, minSize }).rect, Rect.at(210, 100, 110, 100));
+}
+
 // These specks are the slow case, since each one splits the room on two sides. The quickest of many
 // frames is timed, so that a busy machine doesn't count against it.
 const avoid = Array.from({ length: 200 }, (_, at) => Rect.at(10 + 9 * at, 2000 - 9 * at, 2, 2));

@@ -25,6 +25,14 @@ padded = Request.submenu(menu, Rect.at(400, 300, 200, 20), request.size, request
 assert padded.shift == 0
 assert place_or_cover(padded._replace(shift=-6)).rect == Rect.at(600, 294, 200, 100)
 
+# A submenu's smallest width follows its size, unless its caller sets one.
+phone = [Rect.at(0, 0, 320, 600)]
+loading = Request.submenu(menu, Rect.at(10, 100, 200, 20), Extent(width=100, height=100), phone)
+loaded = loading._replace(size=Extent(width=250, height=100))
+assert place_or_cover(loaded).rect == Rect.at(70, 100, 250, 100)
+assert request.min_size == Extent(width=1, height=1)
+assert place_or_cover(loaded._replace(min_size=request.min_size)).rect == Rect.at(210, 100, 110, 100)
+
 # The same slow case as in check.mjs.
 crowded = Request(
     anchor=Rect.at(0, 0, 0, 0),

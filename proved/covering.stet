@@ -15,6 +15,20 @@ pub proof fn covers_as_a_last_resort(request: Request) {
       and placement.is_forced == not is_free(request, placement.side, placement.rect)
       and (placement.is_forced or not overlaps(placement.rect, request.anchor))
   }
+
+  is_forced_only_without_room(request)
+}
+
+proof fn is_forced_only_without_room(request: Request) {
+  claim if place_or_cover(request) returns placement and placement.is_forced {
+    usual_of(request, placement.side) is none
+  }
+
+  claim if choice.forced_winner(request) is some(best)
+      and usual_of(request, best.side) is none
+      and placed_at(request, best) is some(rect) {
+    not is_free(request, best.side, rect)
+  }
 }
 
 pub proof fn is_shown_if_it_can_be(request: Request, spot: Rect) {

@@ -75,6 +75,16 @@ pub proof fn a_shift_never_costs_it_its_arrow(request: Request) {
   claim if place_or_cover(without_shift(request)) returns plain and plain.arrow is not none {
     place_or_cover(request).arrow is not none
   }
+
+  // It stays on the same side, where the unshifted panel shows that an arrow is possible.
+  a_shift_only_moves_it_along_its_side(request)
+  if place(without_shift(request)) returns plain and plain.arrow is some(arrow) {
+    is_visible_and_clear_of_its_anchor(without_shift(request))
+    has_an_allowed_size(without_shift(request))
+    arrow_points_at_the_anchor(without_shift(request))
+    aim = start_of(plain.rect, plain.side) + arrow.offset
+    has_an_arrow_if_it_can(request, plain.side, plain.rect, aim)
+  }
 }
 
 // This adds the step that `moves_no_further_than_its_anchor` leaves out, in which a panel starts or

@@ -44,10 +44,22 @@ fn spots(request: Request, side: Side, size: Extent) -> List<Rect> {
   visible_spots(request, size).filter(rect => extra_gap(request, side, rect) >= 0)
 }
 
+// A submenu's smallest width is its own or the visible area's, and at least 1.
+fn smallest_size(request: Request) -> Extent {
+  if request.min_size is some(own) { return own }
+  for width in reverse 1..=request.size.width {
+    if not visible_spots(request, Extent { width, height: 0 }).is_empty() {
+      return Extent { width, height: 1 }
+    }
+  }
+
+  Extent { width: 1, height: 1 }
+}
+
 fn largest_size_where(request: Request, fits: fn(Extent) -> Bool) -> Extent? {
-  wanted = request.size
-  for width in reverse min(request.min_size.width, wanted.width)..=wanted.width {
-    for height in reverse min(request.min_size.height, wanted.height)..=wanted.height {
+  (least, wanted) = (smallest_size(request), request.size)
+  for width in reverse min(least.width, wanted.width)..=wanted.width {
+    for height in reverse min(least.height, wanted.height)..=wanted.height {
       size = Extent { width, height }
       if fits(size) { return size }
     }
@@ -111,11 +123,11 @@ fn facing_points(request: Request, side: Side, rect: Rect) -> Int {
 fn clear_rect(request: Request, side: Side) -> Rect? {
   usual = try usual_rect(request, side)
   usual_facing = facing_points(request, side, usual) - 1
-  wanted = request.size
+  (least, wanted) = (smallest_size(request), request.size)
 
   var found = List<Rect>()
-  for width in min(request.min_size.width, wanted.width)..=wanted.width {
-    for height in min(request.min_size.height, wanted.height)..=wanted.height {
+  for width in min(least.width, wanted.width)..=wanted.width {
+    for height in min(least.height, wanted.height)..=wanted.height {
       found.append(spots(request, side, Extent { width, height }).filter(rect => {
         extra_gap(request, side, rect) == extra_gap(request, side, usual)
           and (usual_facing < 0 or 2 * (facing_points(request, side, rect) - 1) >= usual_facing)
@@ -414,6 +426,15 @@ test "it agrees with a search of every rectangle, with a shift" (seed: u64) {
   var rng = random.new(seed)
   for _ in 0..10 {
     request = Request { ..random_request(edit rng), shift: random_shift(edit rng) }
+    expect_agreement(request)
+    expect_agreement(Request { ..request, avoid: random_regions(edit rng) })
+  }
+}
+
+test "it agrees with a search of every rectangle, with a submenu's smallest size" (seed: u64) {
+  var rng = random.new(seed)
+  for _ in 0..10 {
+    request = Request { ..random_request(edit rng), min_size: none, shift: random_shift(edit rng) }
     expect_agreement(request)
     expect_agreement(Request { ..request, avoid: random_regions(edit rng) })
   }

@@ -1,4 +1,6 @@
-import popover { Extent, Length, Placement, Reason, Rect, Request, Side, place, place_or_cover }
+import popover {
+  Extent, Length, NoRoom, Placement, Reason, Rect, Request, Side, place, place_or_cover,
+}
 import ./helpers { menu_at, reasons }
 
 // A submenu of the second row of its parent.
@@ -76,6 +78,10 @@ test "a submenu that's only too tall is shortened, and not forced" {
   expect placement.is_shrunk and not placement.is_forced
 }
 
+fn answer_to(request: Request) -> Text {
+  "{place_or_cover(request)}" catch no_room { "{no_room}" }
+}
+
 test "a submenu's smallest width is its own or the visible area's, and at least 1" {
   screen = Rect.at(0, 0, 320, 600)
   cases: List<(Length, List<Rect>, Length)> = [
@@ -89,8 +95,26 @@ test "a submenu's smallest width is its own or the visible area's, and at least 
   ]
 
   (width, clips, smallest) = each(cases)
-  request = Request.submenu(opened_on(:bottom), screen, Extent { width, height: 100 }, clips)
-  expect request.min_size == Extent { width: smallest, height: 1 }
+
+  // This leaves just enough room on the left of the row, or 1 too little.
+  row = Rect.at((clips.last()?.left else 0) + smallest - each(0, 1), 100, 400, 20)
+  request = Request.submenu(opened_on(:bottom), row, Extent { width, height: 100 }, clips)
+  expect request.min_size is none
+  expect answer_to(request)
+    == answer_to(Request { ..request, min_size: Extent { width: smallest, height: 1 } })
+}
+
+test "a submenu's smallest height is 1" {
+  row = Rect.at(10, 0, 200, 20)
+  expect place(submenu_on(Rect.at(0, 0, 800, 1), row, 200, 100)).rect == Rect.at(210, 0, 200, 1)
+  expect place_or_cover(submenu_on(Rect.at(0, 0, 800, 0), row, 200, 100)) fails NoRoom { .. }
+}
+
+test "any other request's smallest size is 1 by 1, even if it has a parent" {
+  Request { anchor, size, clips, sides, parent, .. } = phone_submenu(200, 100)
+  request = Request { anchor, size, clips, sides, parent }
+  expect request.min_size == Extent { width: 1, height: 1 }
+  expect place(request).rect.width() == 10
 }
 
 test "a caller can still let a submenu be narrowed" {
