@@ -150,11 +150,19 @@ test "a panel that doesn't face its anchor may slide the whole length of its sid
   expect place_clear(request).rect == Rect.at(600, 220, 200, 100)
 }
 
-test "a panel that may have no height shrinks to nothing before it covers a region" {
-  request = Request { ..dropdown([Rect.at(0, 220, 800, 20)]), sides: [:bottom] }
-  expect place_or_cover(request).covered == [0]
-  expect place_clear(Request { ..request, min_size: Extent { width: 0, height: 0 } }).rect
-    == Rect.at(240, 220, 200, 0)
+test "a panel whose smallest height is 0 covers a region, and doesn't vanish" {
+  request = Request {
+    ..dropdown([Rect.at(0, 220, 800, 40)]),
+    sides: [:bottom],
+    min_size: Extent { width: each(200, 0), height: each(0, 1) },
+  }
+
+  message = "{place(request).rect}" catch e { "{e}" }
+  expect message
+    == "can't place the panel (top: not permitted, right: not permitted, bottom: blocked by a region to avoid, left: not permitted)"
+
+  placement = place_or_cover(request)
+  expect placement.rect == Rect.at(240, 220, 200, 100) and placement.covered == [0]
 }
 
 test "a region may be under the gap and the arrow" {

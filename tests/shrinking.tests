@@ -1,4 +1,4 @@
-import popover { Extent, NoRoom, Rect, Request, place }
+import popover { Extent, NoRoom, Rect, Request, place, place_or_cover }
 import ./helpers { long_list_at, menu_at }
 
 test "a panel takes its last choice of side before it shrinks" {
@@ -42,6 +42,35 @@ test "a side that's too narrow loses, even if it would show more" {
 test "a smallest size that's larger than the panel doesn't make it grow" {
   request = Request { ..menu_at(300, 300), min_size: Extent { width: 900, height: 900 } }
   expect place(request).rect == Rect.at(240, 320, 200, 100)
+}
+
+// The anchor is on the screen's bottom edge, so the room below it has no height.
+fn any_size_at_the_bottom() -> Request {
+  Request { ..menu_at(300, 580), sides: [:bottom], min_size: Extent { width: 0, height: 0 } }
+}
+
+test "a panel whose smallest height is 0 is forced, and doesn't vanish" {
+  request = any_size_at_the_bottom()
+  message = "{place(request).rect}" catch e { "{e}" }
+  expect message
+    == "can't place the panel (top: not permitted, right: not permitted, bottom: no room, left: not permitted)"
+
+  placement = place_or_cover(request)
+  expect placement.rect == Rect.at(240, 500, 200, 100) and placement.is_forced
+}
+
+test "a panel whose smallest width is 0 doesn't vanish either" {
+  anchor = Rect.at(720, 290, 80, 20)
+  placement = place_or_cover(Request { ..any_size_at_the_bottom(), anchor, sides: [:right] })
+  expect placement.rect == Rect.at(600, 250, 200, 100) and placement.is_forced
+}
+
+test "a panel that's asked to have no height still has none" {
+  request = Request { ..any_size_at_the_bottom(), size: Extent { width: 200, height: 0 } }
+  placement = place(request)
+  expect placement.rect == Rect.at(240, 600, 200, 0)
+  expect not placement.is_shrunk and not placement.is_forced
+  expect place_or_cover(request) == placement
 }
 
 test "a panel that hasn't been measured yet can be placed" {
