@@ -22,11 +22,12 @@ With regions to avoid, only a *clear rectangle* counts as room. That's one that 
 14. Regions that my panel wouldn't have covered anyway don't change its rectangle, side or arrow.
 15. Avoiding a region never puts my panel out of view or over its anchor.
 16. Passing a placement back, with nothing else changed, gives the same rectangle, side, arrow and flags.
-17. With a shift of 0, every answer is as it was before there were shifts.
+17. With a shift of 0, every answer is as it would be if there were no shifts.
 18. With nothing to avoid, a shift changes neither my panel's side, nor its size, nor the reasons.
 19. With nothing to avoid, a shift never moves my panel further than I asked, or the other way.
 20. If I ask for an arrow, and my panel's edge is long enough to hold one, a shift stops at the last spot from which the arrow can point at the anchor and stay off the corners. Otherwise it stops at the anchor's corner, even at a pointer. It stops at the same spot for a forced panel, and for an anchor that's out of view.
 21. A panel that isn't forced, and hasn't moved to be clear, goes without its arrow only if no position on its side would allow one. With nothing to avoid, a panel that has an arrow with no shift has one with any shift.
+22. If I ask for a panel with width and height, any panel that I get has both. A smallest width or height of 0 gives just the answer that 1 does. A panel that I ask to be 0 wide or high still is.
 
 ## Other rules
 - A panel whose anchor has left the visible area stays inside it, as near to its usual spot as it can. Its arrow may then stick out of that area, toward the anchor. If it doesn't face the anchor, it may slide the whole length of its side to be clear.
@@ -43,6 +44,6 @@ With regions to avoid, only a *clear rectangle* counts as room. That's one that 
 - A rejection gives its side's room even if that side isn't permitted. The room may have no width or height.
 - A `min_size` that's larger than `size` doesn't make the panel grow.
 - Half of an odd facing length is rounded up, so a panel that would face 81 of its anchor has to face 41.
-- A panel with no width or height covers nothing. So if `min_size` allows that, the panel shrinks to nothing before it covers a region.
+- A panel with no width or height covers nothing.
 - A region that's listed twice is reported at both positions.
 - Clear rectangles are measured from where the shift stops for a panel of their own length. So for one that's too short to hold the arrow, that can be the anchor's corner.

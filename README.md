@@ -54,7 +54,7 @@ For JavaScript, build the package with `stet build --lib js popover.stet -o dist
 | `align` | `:center` | Or `:start` or `:end`, to line up the left or top edges, or the right or bottom ones. If an arrow is asked for, the panel overhangs a small anchor so that the arrow can reach its middle. |
 | `gap` | 0 | The space between the anchor and the panel, or its arrow's tip. |
 | `arrow`, `corner_radius` | none, 0 | The arrow's width and length, and the radius of the corners that it stays off. |
-| `min_size` | 1 by 1 | The smallest that the panel can be read at. With the default it can shrink to a sliver, so set this. Set it to `size` to forbid shrinking. If it's none, only the visible area may narrow the panel. |
+| `min_size` | 1 by 1 | The smallest that the panel can be read at. With the default it can shrink to a sliver, so set this. Set it to `size` to forbid shrinking. A width or height of 0 counts as 1. If it's none, only the visible area may narrow the panel. |
 | `previous`, `parent` | none | This panel's last placement, and its parent menu's. |
 | `avoid` | none | The regions that the panel should stay off. See [Avoiding regions](#avoiding-regions). |
 | `shift` | 0 | How far to move the panel along its side: right or down, or left or up if it's negative. See [Shifting a panel](#shifting-a-panel). |
@@ -137,9 +137,11 @@ These hold for every request. The claims are in proved/, and their terms are in 
 
 The rules for size and side are for when some permitted side has room. If none has, see "Regions" and "With no room".
 
-**Size** (fitting.stet)
+**Size** (fitting.stet, vanishing.stet)
 - If any permitted side has room, the panel is placed on a permitted side, wholly inside every clip, and at least the gap away from its anchor.
 - It's whole if it could be whole on any permitted side, and at full size if it could be that. Otherwise it's as large as its side allows. It's never larger than `size`, nor shrunk below `min_size`.
+- Forced or not, it has width exactly if `size` does, and the same goes for height.
+- A smallest width or height of 0 gives the very same answer as 1, from both placing calls, reasons and failures included.
 
 **Side** (sides.stet)
 - It keeps its previous side while it fits there at full size.

@@ -29,6 +29,7 @@ pub fn covered(request: Request, rect: Rect) -> List<Int> {
 // Slides and shrinks a panel on its side until it's clear. Returns none if the side is blocked.
 pub fn keep_clear(request: Request, usual: Candidate) -> Candidate? {
   proved require usual.room.can_hold(usual.size)
+  proved require usual.size.width <= request.size.width and usual.size.height <= request.size.height
   proved require choice.is_large_enough(request, usual.size, usual.size.width)
   proved require near_edge(usual.room, usual.side) >= near_limit(request, usual.side)
 
@@ -46,6 +47,7 @@ pub fn keep_clear(request: Request, usual: Candidate) -> Candidate? {
 
 // Returns the best fit in each of the side's clear areas.
 fn clear_options(request: Request, usual: Candidate, facing: Int) -> List<Candidate> {
+  proved require request.size.width > 0 and request.size.height > 0
   proved require facing <= facing_of(request, usual.side, request.anchor)
   proved require near_edge(usual.room, usual.side) >= near_limit(request, usual.side)
 
@@ -62,31 +64,20 @@ fn clear_options(request: Request, usual: Candidate, facing: Int) -> List<Candid
 
   Candidate { side, room, size } = usual
   areas = clear_areas(room, side, request.avoid.filter(region => counts(request, region)))
-  solid = areas.filter_map(area => fit(request, side, area, size, facing))
+  options = areas.filter_map(area => fit(request, side, area, size, facing))
 
   prove every spot: Rect {
-    if fits(request, side, room, size, facing, spot)
-        and is_clear(request, spot)
-        and spot.covers(spot) {
-      any option in solid { is_as_good(request, option, spot) }
+    if fits(request, side, room, size, facing, spot) and is_clear(request, spot) {
+      any option in options { is_as_good(request, option, spot) }
     }
   } by {
+    prove if fits(request, side, room, size, facing, spot) { spot.covers(spot) }
     if areas.first_where(area => area.holds(spot)) is some(area) {
       prove fits(request, side, area, size, facing, spot)
     }
   }
 
-  // A panel with no width or height is clear wherever it is, and `min_size` may allow one.
-  flat_sizes = [Extent { ..size, width: 0 }, Extent { ..size, height: 0 }]
-  flat = flat_sizes.filter_map(most => fit(request, side, room, most, facing))
-
-  prove every spot: Rect {
-    if fits(request, side, room, size, facing, spot) and not spot.covers(spot) {
-      any option in flat { is_as_good(request, option, spot) }
-    }
-  }
-
-  solid + flat
+  options
 }
 
 fn best_of(request: Request, options: [Candidate]) -> Candidate? {

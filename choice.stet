@@ -114,11 +114,11 @@ fn size_in(request: Request, visible: Rect, area: Rect) -> Extent? {
 }
 
 // `full_width` is what the visible area leaves of the panel's width. With no `min_size`, it has to
-// keep all of that.
+// keep all of that. A smallest length of 0 counts as 1, so that a panel never shrinks to nothing.
 pub fn is_large_enough(request: Request, size: Extent, full_width: Length) -> Bool {
-  least = request.min_size else Extent { width: max(full_width, 1), height: 1 }
-  is_wide_enough = size.width >= min(least.width, request.size.width)
-  is_tall_enough = size.height >= min(least.height, request.size.height)
+  least = request.min_size else Extent { width: full_width, height: 1 }
+  is_wide_enough = size.width >= min(max(least.width, 1), request.size.width)
+  is_tall_enough = size.height >= min(max(least.height, 1), request.size.height)
   is_wide_enough and is_tall_enough
 }
 

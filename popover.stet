@@ -39,8 +39,8 @@ pub data Request {
   // The radius of the panel's corners, which the arrow stays off.
   corner_radius: Length = 0,
   // The smallest that the panel may be shrunk to. Set it to `size` for one that mustn't shrink.
-  // If it's none, as for a submenu, only the visible area may narrow the panel, and its smallest
-  // height is 1.
+  // A width or height of 0 counts as 1. If it's none, as for a submenu, only the visible area may
+  // narrow the panel, and its smallest height is 1.
   min_size: Extent? = Extent { width: 1, height: 1 },
   // Where this panel was last placed, if it's already open. It keeps that side while it can.
   previous: Placement? = none,

@@ -3,7 +3,7 @@
 // none of the package's helpers. Only the steps and lemmas that prove them do.
 
 part proved/fitting, proved/sides, proved/position, proved/arrows, proved/reasons, proved/covering
-part proved/requests, proved/regions, proved/shifting, proved/offers
+part proved/requests, proved/regions, proved/shifting, proved/vanishing, proved/offers
 
 import ./avoiding
 import ./choice { Candidate }
@@ -87,6 +87,8 @@ spec fn is_allowed_size(request: Request, rect: Rect) -> Bool {
   least = request.min_size else Extent { width: 1, height: 1 }
   min(least.width, request.size.width) <= width_of(rect) <= request.size.width
     and min(least.height, request.size.height) <= height_of(rect) <= request.size.height
+    and (width_of(rect) > 0) == (request.size.width > 0)
+    and (height_of(rect) > 0) == (request.size.height > 0)
     and if request.min_size is none { is_full_width(request, rect) }
 }
 

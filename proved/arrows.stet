@@ -49,9 +49,16 @@ pub proof fn has_an_arrow_if_it_can(request: Request, side: Side, spot: Rect, ai
 
   claim if place(request).side == side { place(request).arrow is not none }
 
-  offers_the_usual_if_unhindered(request, side)
   is_placed_if_there_is_room(request, side, spot)
-  places_the_best_offer(request)
+  stays_put_if_unhindered(request, side)
+  usual_has_an_arrow_if_it_can(request, side, spot, aim)
+}
+
+proof fn usual_has_an_arrow_if_it_can(request: Request, side: Side, spot: Rect, aim: Int) {
+  require is_free(request, side, spot) and is_allowed_size(request, spot)
+  require is_good_aim(request, side, spot, aim)
+
+  claim usual_rect(request, side) is some(usual) and layout.arrow(request, side, usual) is not none
 }
 
 // `aim` is any other point that the arrow could have aimed at.

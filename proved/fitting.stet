@@ -16,24 +16,6 @@ pub proof fn has_an_allowed_size(request: Request) {
   }
 }
 
-// Whatever its `min_size`, a panel has width and height exactly if it's asked to.
-pub proof fn never_vanishes(request: Request) {
-  claim if place_or_cover(request) returns placement {
-    (width_of(placement.rect) > 0) == (request.size.width > 0)
-      and (height_of(placement.rect) > 0) == (request.size.height > 0)
-  }
-}
-
-pub proof fn a_smallest_length_of_0_is_the_same_as_1(request: Request, least: Extent) {
-  require request.min_size == least
-
-  spec min_size = Extent { width: max(least.width, 1), height: max(least.height, 1) }
-  spec raised = Request { ..request, min_size }
-
-  claim answer_from_place(request) == answer_from_place(raised)
-  claim answer_from_cover(request) == answer_from_cover(raised)
-}
-
 // `spot` is any place that the panel could have gone.
 pub proof fn is_placed_if_there_is_room(request: Request, side: Side, spot: Rect) {
   require is_room(request, side, spot)

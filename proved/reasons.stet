@@ -27,6 +27,8 @@ pub proof fn covering_gives_the_same_reasons(request: Request) {
     } else {
       rejections_from_place(judged)
     }
+
+  fails_alike_unless_blocked(request)
 }
 
 // `place` fails only if no permitted side has room, by `is_placed_if_there_is_room`.

@@ -110,6 +110,8 @@ proof fn is_placed_as_usual(request: Request) {
     is_unhindered_without_regions(request, usual.side)
     means_the_same_by_clear(request, usual.rect)
     keeps_its_winner(request, usual.side)
+    is_placed_on_a_clear_rect(request)
+    is_placed_on_a_clear_rect(without_regions(request))
   }
 }
 

@@ -36,14 +36,14 @@ pub proof fn is_not_led_up_or_down_if_it_prefers_sideways(request: Request) {
   covers_alike(request, alone)
 }
 
-proof fn covers_alike(request: Request, alone: Request) {
-  require alone == Request { ..request, parent: none }
-  require choice.forced_winner(request) == choice.forced_winner(alone)
+proof fn covers_alike(request: Request, other: Request) {
+  require other == Request { ..request, parent: other.parent, min_size: other.min_size }
+  require choice.forced_winner(request) == choice.forced_winner(other)
 
   claim if answer_from_place(request) returns answer
-      and answer_from_place(alone) == answer
-      and answer_from_place(without_regions(request)) == answer_from_place(without_regions(alone)) {
-    answer_from_cover(request) == answer_from_cover(alone)
+      and answer_from_place(other) == answer
+      and answer_from_place(without_regions(request)) == answer_from_place(without_regions(other)) {
+    answer_from_cover(request) == answer_from_cover(other)
   }
 }
 
@@ -259,13 +259,25 @@ pub proof fn stays_still_if_nothing_changes(request: Request) {
     covers_as_a_last_resort(again)
 
     if not (place(request) returns _) and not (place(again) returns _) {
-      gives_up_the_regions_if_it_must(request)
-      gives_up_the_regions_if_it_must(again)
-      returns_without_regions(without_regions(request))
-      returns_without_regions(without_regions(again))
-      stays_on_without_regions(without_regions(request), first)
+      stays_on_with_no_clear_side(request, first)
     }
   }
+}
+
+proof fn stays_on_with_no_clear_side(request: Request, previous: Placement) {
+  require not (place(request) returns _) and not (place(Request { ..request, previous }) returns _)
+
+  spec again = Request { ..request, previous }
+
+  claim if place_or_cover(request) returns first and first.side == previous.side {
+    looks_the_same(place_or_cover(again), first)
+  }
+
+  gives_up_the_regions_if_it_must(request)
+  gives_up_the_regions_if_it_must(again)
+  returns_without_regions(without_regions(request))
+  returns_without_regions(without_regions(again))
+  stays_on_without_regions(without_regions(request), previous)
 }
 
 // Only the side of a previous placement counts.

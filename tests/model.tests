@@ -44,9 +44,12 @@ fn spots(request: Request, side: Side, size: Extent) -> List<Rect> {
   visible_spots(request, size).filter(rect => extra_gap(request, side, rect) >= 0)
 }
 
-// A submenu's smallest width is its own or the visible area's, and at least 1.
+// A submenu's smallest width is its own or the visible area's. No smallest length is below 1.
 fn smallest_size(request: Request) -> Extent {
-  if request.min_size is some(own) { return own }
+  if request.min_size is some(own) {
+    return Extent { width: max(own.width, 1), height: max(own.height, 1) }
+  }
+
   for width in reverse 1..=request.size.width {
     if not visible_spots(request, Extent { width, height: 0 }).is_empty() {
       return Extent { width, height: 1 }
