@@ -63,7 +63,31 @@ Narrowing a menu cuts off its labels, so `Request.submenu` sets `min_size` to no
 
 A `Placement` has the panel's `rect` and `side`, `is_shrunk`, `is_forced`, the `arrow` (its `offset` along the edge and its `tip`), `rejections`, with a reason and the free room for each of the other three sides, and `covered`, the regions that it hides.
 
-Coordinates are 32-bit whole numbers, with y growing downward. If yours are fractional, round the anchor outward, the clips inward and the size up, or work in a finer unit such as 1/64 of a pixel. If a shrunk panel's text wraps, measure it at its new width and place it again.
+If a shrunk panel's text wraps, measure it at its new width and place it again.
+
+## Rounding
+Coordinates are 32-bit whole numbers, with y growing downward. If yours are fractional, round the anchor outward, the clips inward and the size up, or work in a finer unit such as 1/64 of a pixel.
+
+```js
+const { ceil, floor } = Math;
+
+function outward({ left, top, right, bottom }) {
+  return { left: floor(left), top: floor(top), right: ceil(right), bottom: ceil(bottom) };
+}
+
+function inward({ left, top, right, bottom }) {
+  return { left: ceil(left), top: ceil(top), right: floor(right), bottom: floor(bottom) };
+}
+
+function rounded(request) {
+  return {
+    ...request,
+    anchor: outward(request.anchor),
+    clips: request.clips.map(inward),
+    size: { width: ceil(request.size.width), height: ceil(request.size.height) },
+  };
+}
+```
 
 ## How a side is chosen
 1. Of the permitted sides where the panel fits whole, it takes its previous side, or else its parent's, or else the first in `sides`. A panel that's larger than the visible area is first cut down to that.

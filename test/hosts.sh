@@ -4,6 +4,7 @@ set -e
 
 stet build --lib js popover.stet -o dist/js
 node hosts/check.mjs
+node hosts/rounding.mjs
 
 rm -rf dist/python dist/site-packages
 stet build --lib python popover.stet -o dist/python
