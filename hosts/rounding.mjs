@@ -37,3 +37,39 @@ test("a clip whose bottom is above its top is refused", () => {
   const clips = [{ left: 0, top: 101, right: 800, bottom: 100 }];
   assert.throws(() => placeOrCover({ ...dropdown, clips }), InvalidArgument);
 });
+
+// Every rectangle whose edges are on, between or just beside the pixels near 0 and at the limits.
+const [least, most] = [-(2 ** 31), 2 ** 31 - 1];
+const edges = [least, least + 0.5, -1.5, -1, -0.75, -0.25, 0, 1e-9, 0.5, 1, 2.5, most - 0.5, most];
+const spans = edges.flatMap((start, at) => edges.slice(at).map((end) => [start, end]));
+const rects = spans.flatMap(([left, right]) =>
+  spans.map(([top, bottom]) => ({ left, top, right, bottom })),
+);
+
+const isEmpty = (rect) => rect.left === rect.right || rect.top === rect.bottom;
+const holds = (a, b) =>
+  a.left <= b.left && a.top <= b.top && b.right <= a.right && b.bottom <= a.bottom;
+
+test("any rectangle in range is accepted once it's rounded", () => {
+  for (const rect of rects) {
+    Request.isAnchorInView(rounded({ ...dropdown, anchor: rect, clips: [rect], avoid: [rect] }));
+  }
+});
+
+test("a rounded clip shows just the whole pixels that the real one does", () => {
+  const solid = rects.filter((rect) => !isEmpty(rect) && Object.values(rect).every(Number.isInteger));
+  for (const rect of rects) {
+    const [clip] = rounded({ ...dropdown, clips: [rect] }).clips;
+    assert.ok(solid.every((each) => holds(clip, each) === holds(rect, each)), JSON.stringify(rect));
+  }
+});
+
+test("a rounded region holds the real one, and any anchor that the real one held", () => {
+  const anchors = rects.map((anchor) => [anchor, rounded({ ...dropdown, anchor }).anchor]);
+  assert.ok(anchors.every(([real, anchor]) => holds(anchor, real)));
+  for (const rect of rects) {
+    const [region] = rounded({ ...dropdown, avoid: [rect] }).avoid;
+    const keepsAnchors = anchors.every(([real, anchor]) => !holds(rect, real) || holds(region, anchor));
+    assert.ok(holds(region, rect) && keepsAnchors, JSON.stringify(rect));
+  }
+});
