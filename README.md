@@ -66,23 +66,28 @@ A `Placement` has the panel's `rect` and `side`, `is_shrunk`, `is_forced`, the `
 If a shrunk panel's text wraps, measure it at its new width and place it again.
 
 ## Rounding
-Coordinates are 32-bit whole numbers, with y growing downward. If yours are fractional, round the anchor outward, the clips inward and the size up, or work in a finer unit such as 1/64 of a pixel.
+Coordinates are 32-bit whole numbers, with y growing downward. If yours are fractional, round them as below, to pixels or to a finer unit such as 1/64 of one. This works for any rectangle whose edges are in range.
+- **The anchor and the regions to avoid go outward,** so a toolbar still holds its button. A region that has collapsed between two pixels grows to a line, so leave it out if it shouldn't count.
+- **The clips go inward.** If a clip's edges would cross, as when a box has collapsed between two pixels, make it empty. A rectangle whose edges are out of order is refused.
+- **The size goes up.**
 
 ```js
-const { ceil, floor } = Math;
+const { ceil, floor, max } = Math;
 
 function outward({ left, top, right, bottom }) {
   return { left: floor(left), top: floor(top), right: ceil(right), bottom: ceil(bottom) };
 }
 
 function inward({ left, top, right, bottom }) {
-  return { left: ceil(left), top: ceil(top), right: floor(right), bottom: floor(bottom) };
+  const [x, y] = [ceil(left), ceil(top)];
+  return { left: x, top: y, right: max(x, floor(right)), bottom: max(y, floor(bottom)) };
 }
 
 function rounded(request) {
   return {
     ...request,
     anchor: outward(request.anchor),
+    avoid: request.avoid?.map(outward),
     clips: request.clips.map(inward),
     size: { width: ceil(request.size.width), height: ceil(request.size.height) },
   };
@@ -219,6 +224,6 @@ It's also proved that `place` and `place_or_cover` always finish, and never pani
 ## What's only tested
 - Examples cover the wording of messages, a request's defaults, and how a cascade made by `Request.submenu` turns around at the screen's edge.
 - That rejections come clockwise from the top is checked by tests/model.tests. It compares both placing calls and `is_anchor_in_view` with a search of every rectangle on a small screen, with and without regions and shifts, as a second opinion on the claims. It also checks that adding regions that a panel doesn't cover, to others that have moved it, changes nothing.
-- The proofs stop at the Stet code. Calls from JavaScript and Python are tried by test/hosts.sh, which also times 200 regions in each.
+- The proofs stop at the Stet code. Calls from JavaScript and Python are tried by test/hosts.sh, which also times 200 regions in each. It runs the code under [Rounding](#rounding) too, on thousands of rectangles.
 
 A rectangle's edges are checked at run time: they have to be in order and fit in 32 bits. Making one that breaks that is a panic in Stet, and passing one in from another language is an `InvalidArgument`.
