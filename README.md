@@ -98,6 +98,8 @@ function rounded(request) {
 1. Of the permitted sides where the panel fits whole, it takes its previous side, or else its parent's, or else the first in `sides`. A panel that's larger than the visible area is first cut down to that.
 2. If there are none, it shrinks, on the side where the most of it shows. Its previous side counts double, so that it doesn't flicker.
 
+That steadiness has a limit. A side where the panel is whole always beats one where it's shrunk, even its previous side. So if its anchor trembles across the point where it's whole on one side, and it's otherwise shrunk on another, it can flip on every frame, though you pass `previous`. Regions to avoid make that likelier.
+
 A parent on the top or bottom gives a direction only if the first of `sides` is the top or bottom. Otherwise it counts as no parent, here and below. So a dropdown's submenu opens beside its row, even if it lists the bottom as a last resort.
 
 ## Shifting a panel

@@ -10,8 +10,8 @@
 - Nine layouts of regions, most of them built to be slow, in JavaScript. At worst, 200 took under 3 ms (9 ms on the first try), 2,000 took 84 ms, and 10,000 took 2.6 s.
 - README's three examples, from another Stet project, and the demo. They print what they should.
 
-### For the owner to decide
-Each of these follows README.md or NOTES.md, but could hurt a user. Rectangles are (x, y, width, height). Unless a case says otherwise, the call is `place_or_cover`, the screen is (0, 0, 800, 600), the anchor (300, 200, 80, 20), the size 200 by 100, and the sides bottom, top.
+### Questions for the owner, now [settled](#what-the-owner-decided)
+Each of these followed README.md or NOTES.md at the time, but could hurt a user. Rectangles are (x, y, width, height). Unless a case says otherwise, the call is `place_or_cover`, the screen is (0, 0, 800, 600), the anchor (300, 200, 80, 20), the size 200 by 100, and the sides bottom, top.
 
 1. **Should a shift be able to move a panel off a pointer or a caret?** With the pointer (300, 200, 0, 0), aligned to the start with a gap of 16, a shift of 12 gives (300, 216, 200, 100), just as 0 does. A shift of -12 moves it to 288. The panel already meets the pointer at a corner, so a tooltip can't be set off below and to the right of it. NOTES.md asks this about a large shift, but here the limit takes all of a small one.
 2. **Should one region that can't be avoided make the panel give up on them all?** Avoiding the toolbar (0, 190, 800, 40) and the button (420, 280, 60, 60), on the bottom only, the panel slides to 220, clear of the button. The toolbar holds the anchor, so it's ignored. If the toolbar is (301, 190, 400, 40), so that the anchor sticks out of it by 1, the panel stays at 240 and covers both, though 220 would still clear the button.
@@ -30,8 +30,8 @@ Each of these follows README.md or NOTES.md, but could hurt a user. Rectangles a
 - Long runs: 2.4 million calls in JavaScript and 1.5 million in Python, many of them failing or refused. Memory didn't keep growing. A panel that covers a million copies of one region listed them all in 0.7 s.
 - What a web page might pass: -0, proxies, and rectangles made of getters, as a `DOMRect` is. All work. A getter that itself calls the package, as in `get anchor() { return Rect.at(…) }`, is refused with `InvalidArgument`, and later calls still work.
 
-### For the owner to decide
-Each of these follows README.md or NOTES.md, but could hurt a user. The cases have the same defaults as those above.
+### Questions for the owner, now [settled](#what-the-owner-decided)
+Each of these followed README.md or NOTES.md at the time, but could hurt a user. The cases have the same defaults as those above.
 
 6. **Should a panel flip on every frame as its anchor trembles by 1?** Avoiding (0, 130, 340, 20), the anchor (300, 80, 80, 20) gives (340, 100, 200, 100), on the bottom. At x = 299 it gives (239, 0, 200, 80), on the top, and at 300 it flips back, though `previous` is passed each time. It happens with no regions too. Take the screen (0, 0, 400, 200), the sides bottom, right, and a smallest size of 120 by 100. As the anchor (160, 80, 80, 20) moves down by 1 and back, the panel alternates between (100, 100, 200, 100) and (240, 41, 160, 100). A side where it's whole always beats one where it's shrunk, but the spec wants panels held steady. About 1 frame in 640 above was a flip that stepping back would undo, nearly all with regions.
 7. **Should a submenu's smallest width follow a changed request?** On the screen (0, 0, 320, 600), make a `Request.submenu` of 100 by 100 for the row (10, 100, 200, 20). Changing its `size` to 250 by 100, as when its items load, gives (210, 100, 110, 100), which cuts off its labels. A new request gives (70, 100, 250, 100). Changing its clip to (0, 0, 99, 600) instead makes the call fail. README says to call `Request.submenu` again, but rule 10 in NOTES.md makes no such exception.
@@ -39,4 +39,7 @@ Each of these follows README.md or NOTES.md, but could hurt a user. The cases ha
 9. **Should a clip that rounds to less than nothing count as empty?** README says to round clips inward. A box that has collapsed at y = 100.5 then has a top of 101 and a bottom of 100. In JavaScript the call throws `InvalidArgument`, which a caller that expects only `NoRoom` won't handle.
 10. **Should a panel cross the screen once its anchor has scrolled away?** Avoiding (0, 220, 590, 380), with an arrow 12 wide and 6 long and no previous placement, the anchor (-80, 200, 80, 20) gives (0, 94, 200, 100). At x = -81 it gives (590, 226, 200, 100). This matters only to a caller that doesn't hide the panel by `is_anchor_in_view`.
 
-The owner has already settled question 5 above, and question 4 but for its shift, in the ticket "Mend sliver submenus, anchors that have scrolled away, and submenus that open downward".
+## What the owner decided
+No question is open. The ticket "Mend sliver submenus, anchors that have scrolled away, and submenus that open downward" settled question 5, and question 4 but for its shift. The ticket "Fix lost arrows, narrowed submenus, vanishing panels and the advice on rounding" settled the rest:
+- **Kept as they were:** 1, 2, 3, 6 and 10.
+- **Fixed:** the shift in 4, and 7, 8 and 9.
