@@ -77,9 +77,6 @@ proof fn slides_least(request: Request, side: Side, size: Extent, room: Rect, sp
       and start_of(room, side) <= start_of(spot, side)
       and end_of(spot, side) <= end_of(room, side) {
     slide(request, side, rect).abs() <= slide(request, side, spot).abs()
-  } by {
-    cases side
-    cases request.align
   }
 }
 

@@ -104,14 +104,11 @@ proof fn is_placed_as_usual(request: Request) {
     looks_the_same(place(request), usual)
   }
 
-  places_the_best_offer(request)
   places_the_best_offer(without_regions(request))
   if place(without_regions(request)) returns usual and hides_nothing(request, usual.rect) {
     is_unhindered_without_regions(request, usual.side)
-    means_the_same_by_clear(request, usual.rect)
     keeps_its_winner(request, usual.side)
     is_placed_on_a_clear_rect(request)
-    is_placed_on_a_clear_rect(without_regions(request))
   }
 }
 

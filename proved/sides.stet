@@ -142,10 +142,6 @@ proof fn compares_true_areas(request: Request, side: Side, spot: Rect) {
   }
 
   offers_no_less(request, side, spot)
-  if geometry.visible_area(request.clips)?.limit(request.size) is some(full)
-      and offer_of(request, side) is some(offer) {
-    area_grows(offer.size.width, offer.size.height, full.width, full.height)
-  }
 }
 
 proof fn cut_down_is_full_size(request: Request, rect: Rect) {

@@ -22,6 +22,12 @@ pub proof fn a_smallest_length_of_0_is_the_same_as_1(request: Request, raised: R
   places_alike_if_raised(without_regions(request), without_regions(raised))
   prove choice.forced_winner(request) == choice.forced_winner(raised)
   covers_alike(request, raised)
+
+  // That lemma supposes that the calls with no regions return.
+  returns_without_regions(without_regions(request))
+
+  // It does so of both requests.
+  returns_without_regions(without_regions(raised))
 }
 
 // Whether `raised` is the same request, with each smallest length of 0 changed to 1.
