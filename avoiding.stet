@@ -257,14 +257,10 @@ spec fn fits(
   facing: Int,
   spot: Rect,
 ) -> Bool {
+  least = request.min_size else Extent { width: most.width, height: 1 }
   reaches(area, side, spot)
-    and spot.width() <= most.width
-    and spot.height() <= most.height
-    and choice.is_large_enough(
-      request,
-      Extent { width: spot.width(), height: spot.height() },
-      most.width,
-    )
+    and min(max(least.width, 1), request.size.width) <= spot.width() <= most.width
+    and min(max(least.height, 1), request.size.height) <= spot.height() <= most.height
     and (facing < 0 or 2 * facing_of(request, side, spot) >= facing)
 }
 
