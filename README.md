@@ -195,7 +195,7 @@ The rules for size and side are for when some permitted side has room. If none h
 
 **Shift** (shifting.stet)
 - With a shift of 0, the shifted spot is just where the alignment puts the panel.
-- Unless it has slid or shrunk to be clear, the panel gets as much of its shift as it can while staying in view and facing its anchor, if only at a corner. If it asks for an arrow that its edge can hold, it also stays where that can point at the anchor. It may get none of its shift: a panel that's aligned to the start of a pointer is already at that limit, so a positive shift does nothing.
+- Unless it has slid or shrunk to be clear, the panel gets as much of its shift as it can while staying in view and facing its anchor, if only at a corner. If it asks for an arrow that its edge can hold, the shift goes no further than that arrow can reach. It may get none of its shift: a panel that's aligned to the start of a pointer is already at that limit, so a positive shift does nothing.
 - With nothing to avoid, a panel that has an arrow with no shift has one with any shift.
 - With nothing to avoid, a shift changes neither the side, the size, the flags nor the reasons, from either placing call, and a call that fails does so in just the same way. The panel moves only along its side, no further than the shift, and never the other way.
 
@@ -218,7 +218,7 @@ The rules for size and side are for when some permitted side has room. If none h
 **Other calls** (requests.stet)
 - `is_anchor_in_view` is true exactly when one piece of the anchor is inside every clip, with some width if the anchor has width, and some height if it has height. In a direction in which the anchor has no length, touching counts. So an anchor that has both is in view exactly when some of its area shows.
 - A `Request.submenu` has a shift of 0. If you place that request unchanged, it opens to the left if its parent did, and otherwise to the right, whenever it fits against its row there at full size. It's then level with the row, unless that would put part of it out of view. Once you change it, as by setting `previous`, `avoid` or `shift`, the general rules above decide.
-- Changing its size or clips gives the very request that `Request.submenu` would make with them.
+- Changing a submenu's size or clips gives the very request that `Request.submenu` would make with them.
 - Whatever you change but its `min_size`, a submenu is narrower than `size` only if the visible area is, and then it's as wide as that. `place_or_cover` places it whenever a side is permitted and the visible area has width and height.
 
 It's also proved that `place` and `place_or_cover` always finish, and never panic (popover.stet). With regions they build lists, so all of this supposes that memory doesn't run out.

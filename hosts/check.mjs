@@ -45,7 +45,8 @@ for (const shift of [0.5, NaN, 2 ** 31, -(2 ** 31) - 1]) {
 
 // A submenu's smallest width follows its size, even through JSON, unless its caller sets one.
 const phone = [Rect.at(0, 0, 320, 600)];
-const loading = Request.submenu(menu, Rect.at(10, 100, 200, 20), { width: 100, height: 100 }, phone);
+const small = { width: 100, height: 100 };
+const loading = Request.submenu(menu, Rect.at(10, 100, 200, 20), small, phone);
 const loaded = JSON.parse(JSON.stringify({ ...loading, size: { width: 250, height: 100 } }));
 assert.deepEqual(placeOrCover(loaded).rect, Rect.at(70, 100, 250, 100));
 for (const minSize of [{ width: 1, height: 1 }, undefined]) {

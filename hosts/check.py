@@ -31,7 +31,8 @@ loading = Request.submenu(menu, Rect.at(10, 100, 200, 20), Extent(width=100, hei
 loaded = loading._replace(size=Extent(width=250, height=100))
 assert place_or_cover(loaded).rect == Rect.at(70, 100, 250, 100)
 assert request.min_size == Extent(width=1, height=1)
-assert place_or_cover(loaded._replace(min_size=request.min_size)).rect == Rect.at(210, 100, 110, 100)
+narrowed = place_or_cover(loaded._replace(min_size=request.min_size))
+assert narrowed.rect == Rect.at(210, 100, 110, 100)
 
 # The same slow case as in check.mjs.
 crowded = Request(

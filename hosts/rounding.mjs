@@ -46,6 +46,7 @@ const rects = spans.flatMap(([left, right]) =>
   spans.map(([top, bottom]) => ({ left, top, right, bottom })),
 );
 
+const isWhole = (rect) => Object.values(rect).every(Number.isInteger);
 const isEmpty = (rect) => rect.left === rect.right || rect.top === rect.bottom;
 const holds = (a, b) =>
   a.left <= b.left && a.top <= b.top && b.right <= a.right && b.bottom <= a.bottom;
@@ -57,7 +58,7 @@ test("any rectangle in range is accepted once it's rounded", () => {
 });
 
 test("a rounded clip shows just the whole pixels that the real one does", () => {
-  const solid = rects.filter((rect) => !isEmpty(rect) && Object.values(rect).every(Number.isInteger));
+  const solid = rects.filter((rect) => isWhole(rect) && !isEmpty(rect));
   for (const rect of rects) {
     const [clip] = rounded({ ...dropdown, clips: [rect] }).clips;
     assert.ok(solid.every((each) => holds(clip, each) === holds(rect, each)), JSON.stringify(rect));
@@ -69,7 +70,7 @@ test("a rounded region holds the real one, and any anchor that the real one held
   assert.ok(anchors.every(([real, anchor]) => holds(anchor, real)));
   for (const rect of rects) {
     const [region] = rounded({ ...dropdown, avoid: [rect] }).avoid;
-    const keepsAnchors = anchors.every(([real, anchor]) => !holds(rect, real) || holds(region, anchor));
-    assert.ok(holds(region, rect) && keepsAnchors, JSON.stringify(rect));
+    const losesOne = anchors.some(([real, anchor]) => holds(rect, real) && !holds(region, anchor));
+    assert.ok(holds(region, rect) && !losesOne, JSON.stringify(rect));
   }
 });
