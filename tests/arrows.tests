@@ -1,16 +1,7 @@
 import popover { Arrow, ArrowSize, Extent, Point, Rect, Request, Side, place }
-import ./helpers { menu_at }
+import ./helpers { menu_at, with_arrow }
 
-// The middle of this arrow has to stay 14 from each end of the panel's edge.
-fn tooltip_for(anchor: Rect) -> Request {
-  Request {
-    ..menu_at(0, 0),
-    anchor,
-    gap: 2,
-    arrow: ArrowSize { width: 12, length: 6 },
-    corner_radius: 8,
-  }
-}
+fn tooltip_for(anchor: Rect) -> Request { with_arrow(Request { ..menu_at(0, 0), anchor, gap: 2 }) }
 
 test "the arrow points at the middle of the anchor, from a gap away" {
   (side, rect, arrow) = each(

@@ -1,5 +1,5 @@
-import popover { ArrowSize, Extent, NoRoom, Rect, Request, Side, place, place_or_cover }
-import ./helpers { long_list_at, menu_at }
+import popover { Extent, NoRoom, Rect, Request, Side, place, place_or_cover }
+import ./helpers { long_list_at, menu_at, small_arrow }
 
 // This list mustn't shrink, and in the middle of the screen it has room on neither side.
 fn rigid_list_at(y: Int) -> Request {
@@ -18,7 +18,7 @@ test "with no room, the panel slides in from the side where it covers least" {
 }
 
 test "a forced panel says so, has no arrow, and explains the other sides" {
-  request = Request { ..rigid_list_at(280), arrow: ArrowSize { width: 12, length: 6 } }
+  request = Request { ..rigid_list_at(280), arrow: small_arrow }
   placement = place_or_cover(request)
   expect placement.is_forced and not placement.is_shrunk and placement.arrow is none
   expect placement.rejections.map(each => "{each}")
@@ -62,7 +62,7 @@ test "a forced panel uses the space for its gap and arrow before it covers its a
     clips: [Rect.at(0, 0, 800, 600)],
     sides: [:top, :right],
     gap: 6,
-    arrow: ArrowSize { width: 12, length: 6 },
+    arrow: small_arrow,
   }
 
   placement = place_or_cover(request)

@@ -76,8 +76,8 @@ fn largest_size(request: Request, side: Side) -> Extent? {
   largest_size_where(request, size => not spots(request, side, size).is_empty())
 }
 
-// The size that the panel could have if its anchor were out of the way.
-fn unhindered_size(request: Request) -> Extent? {
+// The panel's size if it's whole, or only cut down to the visible area.
+fn full_size(request: Request) -> Extent? {
   largest_size_where(request, size => not visible_spots(request, size).is_empty())
 }
 
@@ -165,7 +165,7 @@ fn direction(request: Request) -> Side? {
 fn rank(request: Request, side: Side, size: Extent) -> (Bool, Int, Bool, Bool, Int) {
   is_previous = request.previous?.side == side
   (
-    size != unhindered_size(request),
+    size != full_size(request),
     -area(size) * if is_previous { 2 } else { 1 },
     not is_previous,
     direction(request) != side,
@@ -180,7 +180,7 @@ fn expected_winner(request: Request) -> (Side, Extent)? {
 
 // The same, for a panel that may cover its anchor because no side has room.
 fn expected_forced_winner(request: Request) -> (Side, Extent)? {
-  size = try unhindered_size(request)
+  size = try full_size(request)
   side = try request.sides.min_by(
     each => (
       spots(Request { ..request, gap: 0, arrow: none }, each, size).is_empty(),

@@ -1,4 +1,4 @@
-import popover { NoRoom, Rect, Request, place }
+import popover { Reason, Rect, Rejection, Request, place }
 import ./helpers { long_list_at, menu_at, reasons }
 
 test "each other side is given its own reason" {
@@ -37,4 +37,19 @@ test "a failure explains all four sides" {
   message = "{place(Request { ..menu_at(0, 0), sides: [:top, :left] }).side}" catch e { "{e}" }
   expect message
     == "can't place the panel (top: no room, right: not permitted, bottom: not permitted, left: no room)"
+}
+
+test "each reason is put in words" {
+  (reason, words) = each(
+    (Reason.not_permitted, "not permitted"),
+    (Reason.no_room, "no room"),
+    (Reason.blocked, "blocked by a region to avoid"),
+    (Reason.less_room, "the panel would be smaller"),
+    (Reason.kept_previous, "the panel kept its previous side"),
+    (Reason.followed_parent, "the panel followed its parent"),
+    (Reason.less_preferred, "another side is preferred"),
+  )
+
+  rejection = Rejection { side: :top, reason, room: none }
+  expect "{rejection}" == "top: {words}"
 }

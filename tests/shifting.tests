@@ -1,32 +1,19 @@
-import popover {
-  Align, ArrowSize, Extent, NoRoom, Placement, Point, Rect, Request, Side, place, place_or_cover,
-}
-import ./helpers { menu_at, reasons }
-
-// With a shift of 0, this gives (240, 220, 200, 100), on the bottom.
-fn dropdown(shift: Int) -> Request {
-  Request { ..menu_at(300, 200), sides: [:bottom, :top], shift }
-}
-
-// Both calls have to agree, and to cover nothing.
-fn place_by_both(request: Request) -> Placement {
-  placement = place(request)
-  expect place_or_cover(request) == placement and placement.covered.is_empty()
-  placement
-}
+import popover { Align, Extent, NoRoom, Point, Rect, Request, Side, place, place_or_cover }
+import ./helpers { dropdown, place_by_both, reasons, reasons_for_failing, with_arrow }
 
 test "a shift goes the same way for every alignment" {
   (align, shift, x) =
     each((Align.center, 30, 270), (:center, -30, 210), (:start, -12, 288), (:end, -12, 168))
 
-  expect place_by_both(Request { ..dropdown(shift), align }).rect == Rect.at(x, 220, 200, 100)
+  expect place_by_both(Request { ..dropdown(shift: shift), align }).rect
+    == Rect.at(x, 220, 200, 100)
 }
 
 test "a padded submenu is shifted up, as far as the screen allows" {
   (side, row_y, x, y) =
     each((Side.right, 300, 600, 294), (:left, 300, 200, 294), (:right, 2, 600, 0))
 
-  menu = dropdown(0)
+  menu = dropdown()
   parent = place(Request { ..menu, sides: [side], shift: 30 })
   request = Request.submenu(parent, Rect.at(400, row_y, 200, 20), menu.size, menu.clips)
   expect request.shift == 0
@@ -35,24 +22,23 @@ test "a padded submenu is shifted up, as far as the screen allows" {
 
 test "a panel is shifted first, and then slides to stay in view" {
   (shift, x) = each((0, 600), (-30, 600), (-50, 590))
-  placement = place_by_both(Request { ..dropdown(shift), anchor: Rect.at(700, 550, 80, 20) })
+  placement = place_by_both(Request { ..dropdown(shift: shift), anchor: Rect.at(700, 550, 80, 20) })
   expect placement.rect == Rect.at(x, 450, 200, 100) and placement.side == :top
   expect reasons(placement).has((:bottom, :less_room))
 }
 
-fn with_arrow(shift: Int) -> Request {
-  Request { ..dropdown(shift), arrow: ArrowSize { width: 12, length: 6 }, corner_radius: 8 }
-}
-
 test "a shifted panel's arrow aims at the real anchor" {
-  placement = place_by_both(with_arrow(30))
+  placement = place_by_both(with_arrow(dropdown(shift: 30)))
   expect placement.rect == Rect.at(270, 226, 200, 100)
   expect placement.arrow?.offset == 70 and placement.arrow?.tip == Point { x: 340, y: 220 }
 }
 
 test "a shift counts from the overhang for the arrow" {
-  placement =
-    place_by_both(Request { ..with_arrow(-10), anchor: Rect.at(300, 200, 16, 16), align: :start })
+  placement = place_by_both(Request {
+    ..with_arrow(dropdown(shift: -10)),
+    anchor: Rect.at(300, 200, 16, 16),
+    align: :start,
+  })
 
   expect placement.rect == Rect.at(284, 222, 200, 100)
   expect placement.arrow?.offset == 24 and placement.arrow?.tip == Point { x: 308, y: 216 }
@@ -60,7 +46,12 @@ test "a shift counts from the overhang for the arrow" {
 
 test "a small shift doesn't cost a caret or an icon its arrow" {
   (width, shift, x, tip_x) = each((0, 1, 286, 300), (16, 12, 302, 316))
-  request = Request { ..with_arrow(shift), anchor: Rect.at(300, 200, width, 16), align: :start }
+  request = Request {
+    ..with_arrow(dropdown(shift: shift)),
+    anchor: Rect.at(300, 200, width, 16),
+    align: :start,
+  }
+
   placement = place_by_both(request)
   expect placement.rect == Rect.at(x, 222, 200, 100)
   expect placement.arrow?.offset == 14 and placement.arrow?.tip == Point { x: tip_x, y: 216 }
@@ -70,39 +61,47 @@ test "a shift stops at the last spot from which the arrow can point at the ancho
   (shift, x, offset, tip_x) =
     each((126, 366, 14, 380), (127, 366, 14, 380), (1000, 366, 14, 380), (-127, 114, 186, 300))
 
-  placement = place_by_both(with_arrow(shift))
+  placement = place_by_both(with_arrow(dropdown(shift: shift)))
   expect placement.rect == Rect.at(x, 226, 200, 100)
   expect placement.arrow?.offset == offset and placement.arrow?.tip == Point { x: tip_x, y: 220 }
 }
 
 test "a downward shift stops for the arrow too" {
-  placement = place_by_both(Request { ..with_arrow(1000), sides: [:right] })
+  placement = place_by_both(Request { ..with_arrow(dropdown(shift: 1000)), sides: [:right] })
   expect placement.rect == Rect.at(386, 206, 200, 100)
   expect placement.arrow?.offset == 14 and placement.arrow?.tip == Point { x: 380, y: 220 }
 }
 
 test "a shift goes on to the anchor's corner if the panel's edge can't hold an arrow" {
   (width, x, has_arrow) = each((27, 380, false), (28, 366, true))
-  placement = place_by_both(Request { ..with_arrow(1000), size: Extent { width, height: 100 } })
+  placement = place_by_both(Request {
+    ..with_arrow(dropdown(shift: 1000)),
+    size: Extent { width, height: 100 },
+  })
+
   expect placement.rect == Rect.at(x, 226, width, 100)
   expect (placement.arrow is not none) == has_arrow
 }
 
 test "a region beyond where a shift stops for the arrow isn't in the way" {
-  placement = place_by_both(Request { ..with_arrow(1000), avoid: [Rect.at(570, 280, 60, 60)] })
+  placement = place_by_both(Request {
+    ..with_arrow(dropdown(shift: 1000)),
+    avoid: [Rect.at(570, 280, 60, 60)],
+  })
+
   expect placement.rect == Rect.at(366, 226, 200, 100) and placement.arrow?.offset == 14
 }
 
 test "a panel's usual rectangle is the shifted one" {
   (region_x, shift, x) = each((450, 30, 250), (420, -30, 210))
-  request = Request { ..dropdown(shift), avoid: [Rect.at(region_x, 280, 60, 60)] }
+  request = Request { ..dropdown(shift: shift), avoid: [Rect.at(region_x, 280, 60, 60)] }
   expect place_by_both(request).rect == Rect.at(x, 220, 200, 100)
 }
 
 test "of two clear rectangles, a panel takes the nearer to its shifted spot" {
   (shift, x) = each((0, 290), (1, 410))
   request = Request {
-    ..dropdown(shift),
+    ..dropdown(shift: shift),
     anchor: Rect.at(200, 200, 400, 20),
     size: Extent { width: 100, height: 100 },
     avoid: [Rect.at(390, 250, 20, 20)],
@@ -112,7 +111,7 @@ test "of two clear rectangles, a panel takes the nearer to its shifted spot" {
 }
 
 test "a shrunk panel is shifted, and stays put when it's passed back" {
-  request = Request { ..dropdown(30), size: Extent { width: 200, height: 500 } }
+  request = Request { ..dropdown(shift: 30), size: Extent { width: 200, height: 500 } }
   previous = place_by_both(request)
   expect previous.rect == Rect.at(270, 220, 200, 380)
   expect previous.side == :bottom and previous.is_shrunk
@@ -122,7 +121,7 @@ test "a shrunk panel is shifted, and stays put when it's passed back" {
 // This panel mustn't shrink, and only has room while its anchor is at the top of the screen.
 fn on_a_low_screen(anchor_y: Int, shift: Int) -> Request {
   Request {
-    ..dropdown(shift),
+    ..dropdown(shift: shift),
     anchor: Rect.at(300, anchor_y, 80, 20),
     clips: [Rect.at(0, 0, 800, 120)],
     min_size: Extent { width: 200, height: 100 },
@@ -131,9 +130,8 @@ fn on_a_low_screen(anchor_y: Int, shift: Int) -> Request {
 
 test "a forced panel is shifted" {
   request = on_a_low_screen(50, 30)
-  message = "{place(request).side}" catch e { "{e}" }
-  expect message
-    == "can't place the panel (top: no room, right: not permitted, bottom: no room, left: not permitted)"
+  expect reasons_for_failing(request)
+    == [(:top, :no_room), (:right, :not_permitted), (:bottom, :no_room), (:left, :not_permitted)]
 
   placement = place_or_cover(request)
   expect placement.rect == Rect.at(270, 20, 200, 100)
@@ -141,8 +139,7 @@ test "a forced panel is shifted" {
 }
 
 test "a forced panel's shift stops at the same spot, though it has no arrow" {
-  arrow = ArrowSize { width: 12, length: 6 }
-  request = Request { ..on_a_low_screen(50, 1000), arrow, corner_radius: 8 }
+  request = with_arrow(on_a_low_screen(50, 1000))
   expect place(request) fails NoRoom { .. }
 
   placement = place_or_cover(request)
@@ -163,14 +160,14 @@ test "with no arrow, a shift stops where the panel meets its anchor at a corner"
     (-0x8000_0000, 100, 100),
   )
 
-  expect place_by_both(dropdown(shift)).rect == Rect.at(x, 220, 200, 100)
-  expect place_by_both(Request { ..dropdown(shift), sides: [:right] }).rect
+  expect place_by_both(dropdown(shift: shift)).rect == Rect.at(x, 220, 200, 100)
+  expect place_by_both(Request { ..dropdown(shift: shift), sides: [:right] }).rect
     == Rect.at(380, y, 200, 100)
 }
 
 test "a panel with a large shift doesn't jump as its anchor scrolls out of view" {
   (anchor_x, anchor_y, x) = each((-79, 200, 1), (-80, 200, 0), (-81, 200, 0), (300, -21, 380))
-  request = Request { ..dropdown(400), anchor: Rect.at(anchor_x, anchor_y, 80, 20) }
+  request = Request { ..dropdown(shift: 400), anchor: Rect.at(anchor_x, anchor_y, 80, 20) }
   expect place_by_both(request).rect.left == x
 }
 
@@ -181,7 +178,7 @@ test "a panel with a large shift doesn't jump as it stops being forced" {
 }
 
 test "a shift stops at the same spot for the arrow when the anchor is out of view" {
-  request = Request { ..with_arrow(1000), anchor: Rect.at(300, -50, 80, 20) }
+  request = Request { ..with_arrow(dropdown(shift: 1000)), anchor: Rect.at(300, -50, 80, 20) }
   expect not request.is_anchor_in_view()
   expect place_by_both(request).rect == Rect.at(366, 0, 200, 100)
 }

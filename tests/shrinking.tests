@@ -1,5 +1,5 @@
 import popover { Extent, NoRoom, Rect, Request, place, place_or_cover }
-import ./helpers { long_list_at, menu_at }
+import ./helpers { long_list_at, menu_at, reasons_for_failing }
 
 test "a panel takes its last choice of side before it shrinks" {
   placement = place(Request { ..long_list_at(81), sides: [:bottom, :top, :left] })
@@ -51,9 +51,12 @@ fn any_size_at_the_bottom() -> Request {
 
 test "a panel whose smallest height is 0 is forced, and doesn't vanish" {
   request = any_size_at_the_bottom()
-  message = "{place(request).rect}" catch e { "{e}" }
-  expect message
-    == "can't place the panel (top: not permitted, right: not permitted, bottom: no room, left: not permitted)"
+  expect reasons_for_failing(request) == [
+    (:top, :not_permitted),
+    (:right, :not_permitted),
+    (:bottom, :no_room),
+    (:left, :not_permitted),
+  ]
 
   placement = place_or_cover(request)
   expect placement.rect == Rect.at(240, 500, 200, 100) and placement.is_forced

@@ -1,7 +1,7 @@
 import popover {
   Extent, Length, NoRoom, Placement, Reason, Rect, Request, Side, place, place_or_cover,
 }
-import ./helpers { menu_at, reasons }
+import ./helpers { menu_at, reasons, reasons_for_failing }
 
 // A submenu of the second row of its parent.
 fn submenu_of(parent: Placement) -> Request {
@@ -130,9 +130,8 @@ fn loading_submenu() -> Request {
 }
 
 fn expect_no_room_on_either_side(request: Request) {
-  message = "{place(request).rect}" catch no_room { "{no_room}" }
-  expect message
-    == "can't place the panel (top: not permitted, right: no room, bottom: not permitted, left: no room)"
+  expect reasons_for_failing(request)
+    == [(:top, :not_permitted), (:right, :no_room), (:bottom, :not_permitted), (:left, :no_room)]
 }
 
 test "a submenu whose size is changed isn't narrowed" {
