@@ -1,5 +1,5 @@
 import popover { Arrow, ArrowSize, Extent, Point, Rect, Request, Side, place }
-import ./helpers { menu_at, with_arrow }
+import ./helpers { dropdown, menu_at, place_by_both, reasons, with_arrow }
 
 fn tooltip_for(anchor: Rect) -> Request { with_arrow(Request { ..menu_at(0, 0), anchor, gap: 2 }) }
 
@@ -65,4 +65,29 @@ test "a panel that's too small for an arrow has none, and lines up as usual" {
   placement = place(Request { ..request, size: Extent { width: 27, height: 20 } })
   expect placement.arrow is none and placement.rect.left == 300
   expect place(Request { ..request, size: Extent { width: 28, height: 20 } }).arrow?.offset == 14
+}
+
+test "the arrow sticks out of view, toward an anchor that has scrolled away" {
+  placement = place_by_both(Request { ..with_arrow(dropdown()), anchor: Rect.at(300, -50, 80, 20) })
+  expect placement.rect == Rect.at(240, 0, 200, 100) and placement.side == :bottom
+  expect placement.arrow == Arrow { offset: 100, tip: Point { x: 340, y: -6 } }
+}
+
+test "sliding clear of a region can cost a panel its arrow" {
+  icon = Request { ..with_arrow(dropdown()), anchor: Rect.at(300, 200, 16, 16) }
+  kept = place_by_both(Request { ..icon, avoid: [Rect.at(0, 250, 302, 20)] })
+  expect kept.rect == Rect.at(302, 222, 200, 100) and kept.arrow?.offset == 14
+
+  lost = place_by_both(Request { ..icon, avoid: [Rect.at(0, 250, 303, 20)] })
+  expect lost.rect == Rect.at(303, 222, 200, 100) and lost.arrow is none
+}
+
+test "a panel doesn't change sides to keep its arrow" {
+  icon = Request { ..with_arrow(dropdown()), anchor: Rect.at(0, 200, 12, 12) }
+  below = place_by_both(Request { ..icon, sides: [:bottom, :right] })
+  expect below.rect == Rect.at(0, 218, 200, 100) and below.side == :bottom
+  expect below.arrow is none and reasons(below).has((:right, :less_preferred))
+
+  beside = place_by_both(Request { ..icon, sides: [:right] })
+  expect beside.rect == Rect.at(18, 156, 200, 100) and beside.arrow?.offset == 50
 }

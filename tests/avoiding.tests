@@ -89,6 +89,19 @@ test "a region that holds the anchor is ignored" {
     == Rect.at(240, 220, 200, 100)
 }
 
+test "one region that can't be avoided makes a panel give up on them all" {
+  button = Rect.at(420, 280, 60, 60)
+  held = Request { ..dropdown(avoid: [Rect.at(0, 190, 800, 40), button]), sides: [:bottom] }
+  expect place_by_both(held).rect == Rect.at(220, 220, 200, 100)
+
+  // The anchor sticks out of this toolbar by 1, so the toolbar counts.
+  request = Request { ..held, avoid: [Rect.at(301, 190, 400, 40), button] }
+  expect reasons_for_failing(request) is some(given) and given.has((:bottom, :blocked))
+
+  placement = place_or_cover(request)
+  expect placement.rect == Rect.at(240, 220, 200, 100) and placement.covered == [0, 1]
+}
+
 test "a panel may slide until it meets a pointer at a corner" {
   request = Request {
     ..dropdown(avoid: [Rect.at(340, 250, 100, 20)]),

@@ -1,5 +1,5 @@
 import popover { Extent, Placement, Rect, Request, Side, place }
-import ./helpers { long_list_at, menu_at }
+import ./helpers { long_list_at, menu_at, place_by_both, reasons }
 
 // Moves the anchor to each y in turn, and returns the side that the panel takes there.
 fn sides_along(request: Request, ys: [Int]) -> List<Side> {
@@ -51,4 +51,22 @@ test "a menu that's taller than the screen moves to get the full height, however
   previous = place(Request { ..request, sides: [:bottom] })
   expect previous.rect.height() == 580
   expect place(Request { ..request, previous }).rect == Rect.at(380, 0, 200, 600)
+}
+
+test "a panel flips as its anchor trembles across the point where it's whole on one side" {
+  request = Request {
+    ..menu_at(160, 80),
+    clips: [Rect.at(0, 0, 400, 200)],
+    sides: [:bottom, :right],
+    min_size: Extent { width: 120, height: 100 },
+  }
+
+  first = place_by_both(request)
+  expect first.rect == Rect.at(100, 100, 200, 100) and first.side == :bottom
+
+  moved = place_by_both(Request { ..request, anchor: Rect.at(160, 81, 80, 20), previous: first })
+  expect moved.rect == Rect.at(240, 41, 160, 100) and moved.side == :right and moved.is_shrunk
+
+  back = place_by_both(Request { ..request, previous: moved })
+  expect back.rect == first.rect and reasons(back).has((:right, :less_room))
 }

@@ -110,6 +110,16 @@ test "of two clear rectangles, a panel takes the nearer to its shifted spot" {
   expect place_by_both(request).rect == Rect.at(x, 220, 100, 100)
 }
 
+test "with a region to avoid, a shift can change a panel's side" {
+  request = dropdown(avoid: [Rect.at(0, 250, 341, 20)])
+  flipped = place_by_both(Request { ..request, shift: 61 })
+  expect flipped.rect == Rect.at(301, 100, 200, 100) and flipped.side == :top
+  expect reasons(flipped).has((:bottom, :less_room))
+
+  slid = place_by_both(Request { ..request, shift: 62 })
+  expect slid.rect == Rect.at(341, 220, 200, 100) and slid.side == :bottom
+}
+
 test "a shrunk panel is shifted, and stays put when it's passed back" {
   request = Request { ..dropdown(shift: 30), size: Extent { width: 200, height: 500 } }
   previous = place_by_both(request)
@@ -163,6 +173,13 @@ test "with no arrow, a shift stops where the panel meets its anchor at a corner"
   expect place_by_both(dropdown(shift: shift)).rect == Rect.at(x, 220, 200, 100)
   expect place_by_both(Request { ..dropdown(shift: shift), sides: [:right] }).rect
     == Rect.at(380, y, 200, 100)
+}
+
+test "a panel that already meets a pointer at a corner can only be shifted back" {
+  (shift, x) = each((0, 300), (12, 300), (-12, 288))
+  pointer = Rect.at(300, 200, 0, 0)
+  request = Request { ..dropdown(), anchor: pointer, align: :start, gap: 16, shift }
+  expect place_by_both(request).rect == Rect.at(x, 216, 200, 100)
 }
 
 test "a panel with a large shift doesn't jump as its anchor scrolls out of view" {

@@ -123,6 +123,31 @@ test "a caller can still let a submenu be narrowed" {
   expect place_or_cover(request) == place(request)
 }
 
+test "a submenu that's given a smallest height covers regions before it's a sliver" {
+  request = Request {
+    ..submenu_on(Rect.at(0, 0, 800, 600), Rect.at(400, 300, 200, 20), 200, 100),
+    avoid: [Rect.at(0, 0, 800, 305), Rect.at(0, 315, 800, 300)],
+  }
+
+  sliver = place_or_cover(request)
+  expect sliver.rect == Rect.at(600, 305, 200, 10) and sliver.is_shrunk
+
+  whole = place_or_cover(Request { ..request, min_size: Extent { width: 200, height: 40 } })
+  expect whole.rect == Rect.at(600, 300, 200, 100) and whole.covered == [0, 1]
+}
+
+test "on a narrower screen, the smallest width to give a submenu is the screen's" {
+  request = phone_submenu(400, 100)
+  filled = place_or_cover(Request { ..request, min_size: Extent { width: 320, height: 40 } })
+  expect filled.rect == Rect.at(0, 100, 320, 100) and filled.is_forced and filled.is_shrunk
+
+  sliver = place_or_cover(Request { ..request, min_size: Extent { width: 1, height: 40 } })
+  expect sliver.rect == Rect.at(310, 100, 10, 100)
+
+  too_wide = Request { ..request, min_size: Extent { width: 400, height: 40 } }
+  expect place_or_cover(too_wide) fails NoRoom { .. }
+}
+
 // This was made before its items had loaded. There's 110 to the right of its row, and 10 to the
 // left.
 fn loading_submenu() -> Request {
