@@ -1,15 +1,36 @@
-// The rules in NOTES.md, proved for every request. Each is a `pub proof fn` in proved/, and the
-// terms that they share are here. They're worded from the spec, and but for `usual_rect`, use
-// none of the package's helpers. Only the steps and lemmas that prove them do.
+// The rules in NOTES.md, proved for every request.
+// - Each rule is a `pub proof fn` in proved/, beside any term or lemma that only its topic needs.
+// - The terms that several topics' claims share are here. They're worded from the spec, and only
+//   `usual_rect` and its two parts use the package's helpers.
+// - The general lemmas are in proved/lemmas/. Only steps use those, so you can tell what's proved
+//   without reading them.
 
-part proved/fitting, proved/sides, proved/position, proved/arrows, proved/reasons, proved/covering
-part proved/requests, proved/regions, proved/shifting, proved/vanishing, proved/offers
+part proved/fitting, proved/vanishing, proved/sides, proved/position
+part proved/shifting, proved/arrows, proved/regions, proved/covering, proved/reasons
+part proved/requests
+part proved/lemmas/offers, proved/lemmas/fallbacks, proved/lemmas/sizes
 
 import ./avoiding
 import ./choice { Candidate }
 import ./geometry { Extent, Rect, Side }
 import ./layout
 import ./popover { Arrow, NoRoom, Placement, Reason, Rejection, Request, place, place_or_cover }
+
+// What a call returns or fails with, as a value that a claim can compare.
+type Answer = placed(Placement) | failed(NoRoom)
+
+fn answer_from_place(request: Request) -> Answer {
+  (Answer.placed(place(request))) catch no_room { :failed(no_room) }
+}
+
+fn answer_from_cover(request: Request) -> Answer {
+  (Answer.placed(place_or_cover(request))) catch no_room { :failed(no_room) }
+}
+
+// Whether two placements differ only in their reasons.
+spec fn looks_the_same(a: Placement, b: Placement) -> Bool {
+  a == Placement { ..b, rejections: a.rejections }
+}
 
 spec fn width_of(rect: Rect) -> Int { rect.right - rect.left }
 spec fn height_of(rect: Rect) -> Int { rect.bottom - rect.top }
@@ -40,6 +61,17 @@ spec fn contains(outer: Rect, inner: Rect) -> Bool {
     and outer.top <= inner.top
     and inner.bottom <= outer.bottom
 }
+
+// Whether no edge has moved further than `dx` or `dy`, or the other way.
+spec fn follows(from: Rect, to: Rect, dx: Int, dy: Int) -> Bool {
+  goes_no_further(to.left - from.left, dx)
+    and goes_no_further(to.right - from.right, dx)
+    and goes_no_further(to.top - from.top, dy)
+    and goes_no_further(to.bottom - from.bottom, dy)
+}
+
+// Whether `step` goes the same way as `limit`, and no further.
+spec fn goes_no_further(step: Int, limit: Int) -> Bool { min(0, limit) <= step <= max(0, limit) }
 
 spec fn is_visible(request: Request, rect: Rect) -> Bool {
   every clip in request.clips { contains(clip, rect) }
@@ -117,11 +149,20 @@ spec fn hides_nothing(request: Request, rect: Rect) -> Bool {
 
 spec fn without_regions(request: Request) -> Request { Request { ..request, avoid: [] } }
 
-// Where the panel would be on this side with nothing to avoid. This is the one term that uses the
+// Where the panel would be on this side with nothing to avoid. It's made of the
 // package's helpers, so `usual_rect_is_where_it_would_go` vouches for it.
 spec fn usual_rect(request: Request, side: Side) -> Rect? {
   opaque
   placed_at(request, usual_of(request, side))
+}
+
+spec fn usual_of(request: Request, side: Side) -> Candidate? {
+  choice.usual_candidate(request, geometry.visible_area(request.clips), side)
+}
+
+spec fn placed_at(request: Request, offer: Candidate?) -> Rect? {
+  candidate = try offer
+  if candidate.room.can_hold(candidate.size) { avoiding.rect_of(request, candidate) } else { none }
 }
 
 // Whether no region is in the way of the usual rectangle on this side. With no regions, none is.
@@ -159,4 +200,58 @@ spec fn is_room(request: Request, side: Side, spot: Rect) -> Bool {
 spec fn is_led_to(request: Request, side: Side) -> Bool {
   request.parent?.side == side
     and (side is :left | :right or request.sides.first() is some(:top | :bottom))
+}
+
+// The previous side comes first, then the parent's direction, and then the order of `sides`.
+spec fn comes_before(request: Request, a: Side, b: Side) -> Bool {
+  previous = request.previous?.side
+  if previous == a or previous == b { return previous == a }
+  if is_led_to(request, a) or is_led_to(request, b) { return is_led_to(request, a) }
+  request.sides.find(a) is some(first) and request.sides.find(b) is some(later) and first < later
+}
+
+// How far along its side `rect` is from the shifted spot. That's never past the last spot from
+// which an arrow could point at the anchor, or past the anchor's corner if the edge holds no arrow.
+spec fn slide(request: Request, side: Side, rect: Rect) -> Int {
+  (start, end) = (start_of(rect, side), end_of(rect, side))
+  inset = first_arrow_offset(request, end - start) else 0
+  past_the_end = start + inset - end_of(request.anchor, side)
+  past_the_start = end - inset - start_of(request.anchor, side)
+  max(past_the_end, min(past_the_start, misalignment(request, side, rect) - request.shift))
+}
+
+// How far along its side `rect` is from where `align` would have it. To line up at one end, it
+// mustn't start inside the anchor, nor so late that its arrow can't reach the anchor's middle.
+spec fn misalignment(request: Request, side: Side, rect: Rect) -> Int {
+  (start, end) = (start_of(rect, side), end_of(rect, side))
+  (from, to) = (start_of(request.anchor, side), end_of(request.anchor, side))
+  target = halfway(from, to)
+  inset = first_arrow_offset(request, end - start) else 0
+  match request.align {
+    :start => max(start - from, start + inset - target)
+    :center => halfway(start, end) - target
+    :end => min(end - to, end - inset - target)
+  }
+}
+
+// The nearest that an arrow can be to the end of an edge of this length, if it fits there at all.
+spec fn first_arrow_offset(request: Request, length: Int) -> Int? {
+  offset = request.corner_radius + ((try request.arrow).width + 1) / 2
+  if offset <= length - offset { offset } else { none }
+}
+
+// Whether an arrow whose tip is level with `aim` would point at the anchor and miss the corners.
+// The lengths are doubled, so that half of an odd width is exact.
+spec fn is_good_aim(request: Request, side: Side, rect: Rect, aim: Int) -> Bool {
+  size = request.arrow else return false
+  anchor = request.anchor
+  margin = 2 * request.corner_radius + size.width
+  match side {
+    :top | :bottom => anchor.left <= aim <= anchor.right
+      and 2 * (aim - rect.left) >= margin
+      and 2 * (rect.right - aim) >= margin
+    :left | :right => anchor.top <= aim <= anchor.bottom
+      and 2 * (aim - rect.top) >= margin
+      and 2 * (rect.bottom - aim) >= margin
+  }
 }

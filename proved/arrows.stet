@@ -2,22 +2,6 @@
 
 part of proved
 
-// Whether an arrow whose tip is level with `aim` would point at the anchor and miss the corners.
-// The lengths are doubled, so that half of an odd width is exact.
-spec fn is_good_aim(request: Request, side: Side, rect: Rect, aim: Int) -> Bool {
-  size = request.arrow else return false
-  anchor = request.anchor
-  margin = 2 * request.corner_radius + size.width
-  match side {
-    :top | :bottom => anchor.left <= aim <= anchor.right
-      and 2 * (aim - rect.left) >= margin
-      and 2 * (rect.right - aim) >= margin
-    :left | :right => anchor.top <= aim <= anchor.bottom
-      and 2 * (aim - rect.top) >= margin
-      and 2 * (rect.bottom - aim) >= margin
-  }
-}
-
 spec fn is_good_arrow(request: Request, side: Side, rect: Rect, arrow: Arrow) -> Bool {
   size = request.arrow else return false
   tip = arrow.tip

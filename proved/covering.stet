@@ -40,12 +40,6 @@ pub proof fn is_shown_if_it_can_be(request: Request, spot: Rect) {
   covers_as_a_last_resort(request)
 }
 
-proof fn opens_if_it_can_be_forced(request: Request) {
-  require choice.forced_winner(request) is not none
-
-  claim answer_from_cover(request) is :placed(_)
-}
-
 // `spot` is any place on a permitted side that's off the anchor, however close to it.
 pub proof fn stays_off_its_anchor_if_it_can(request: Request, side: Side, spot: Rect) {
   require request.sides.has(side) and clearance(request, side, spot) >= 0

@@ -79,33 +79,3 @@ proof fn slides_least(request: Request, side: Side, size: Extent, room: Rect, sp
     slide(request, side, rect).abs() <= slide(request, side, spot).abs()
   }
 }
-
-// How far along its side `rect` is from the shifted spot. That's never past the last spot from
-// which an arrow could point at the anchor, or past the anchor's corner if the edge holds no arrow.
-spec fn slide(request: Request, side: Side, rect: Rect) -> Int {
-  (start, end) = (start_of(rect, side), end_of(rect, side))
-  inset = first_arrow_offset(request, end - start) else 0
-  past_the_end = start + inset - end_of(request.anchor, side)
-  past_the_start = end - inset - start_of(request.anchor, side)
-  max(past_the_end, min(past_the_start, misalignment(request, side, rect) - request.shift))
-}
-
-// How far along its side `rect` is from where `align` would have it. To line up at one end, it
-// mustn't start inside the anchor, nor so late that its arrow can't reach the anchor's middle.
-spec fn misalignment(request: Request, side: Side, rect: Rect) -> Int {
-  (start, end) = (start_of(rect, side), end_of(rect, side))
-  (from, to) = (start_of(request.anchor, side), end_of(request.anchor, side))
-  target = halfway(from, to)
-  inset = first_arrow_offset(request, end - start) else 0
-  match request.align {
-    :start => max(start - from, start + inset - target)
-    :center => halfway(start, end) - target
-    :end => min(end - to, end - inset - target)
-  }
-}
-
-// The nearest that an arrow can be to the end of an edge of this length, if it fits there at all.
-spec fn first_arrow_offset(request: Request, length: Int) -> Int? {
-  offset = request.corner_radius + ((try request.arrow).width + 1) / 2
-  if offset <= length - offset { offset } else { none }
-}

@@ -167,11 +167,3 @@ pub proof fn blames_room_only_when_it_is_short(request: Request, loser: Rejectio
 spec fn is_smaller(a: Rect, b: Rect) -> Bool {
   area_of(a) < area_of(b) or (is_no_larger(a, b) and not is_same_size(a, b))
 }
-
-proof fn is_still_smaller(spot: Rect, largest: Extent, best: Extent, placed: Rect) {
-  require spot.width() <= largest.width and spot.height() <= largest.height
-  require placed.width() == best.width and placed.height() == best.height
-  require choice.is_smaller(largest, best)
-
-  claim is_smaller(spot, placed)
-}

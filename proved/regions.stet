@@ -69,18 +69,6 @@ pub proof fn gives_up_the_regions_if_it_must(request: Request) {
   fails_alike_unless_blocked(request)
 }
 
-proof fn fails_alike_unless_blocked(request: Request) {
-  claim if answer_from_place(request) is :failed(no_room) {
-    if no_room.rejections.any(each => each.reason == :blocked) {
-      place(without_regions(request)) returns _
-    } else {
-      answer_from_place(without_regions(request)) == :failed(no_room)
-    }
-  }
-
-  returns_without_regions(without_regions(request))
-}
-
 // A toolbar that's out of the way never makes a panel move.
 pub proof fn ignores_regions_that_it_would_miss(request: Request) {
   claim if place_or_cover(without_regions(request)) returns usual

@@ -71,16 +71,6 @@ proof fn chooses_alike(request: Request, alone: Request, visible: Rect?, offers:
     == choice.rejections(request, visible, offers, winner)
 }
 
-type Answer = placed(Placement) | failed(NoRoom)
-
-fn answer_from_place(request: Request) -> Answer {
-  (Answer.placed(place(request))) catch no_room { :failed(no_room) }
-}
-
-fn answer_from_cover(request: Request) -> Answer {
-  (Answer.placed(place_or_cover(request))) catch no_room { :failed(no_room) }
-}
-
 // A panel that's shrunk on its previous side leaves only to be at full size, or to more than
 // double.
 pub proof fn holds_its_side_while_shrunk(request: Request, side: Side, spot: Rect) {
@@ -118,48 +108,6 @@ pub proof fn takes_the_first_of_equal_sides(request: Request, side: Side, spot: 
   }
 
   compares_true_areas(request, side, spot)
-}
-
-// The previous side comes first, then the parent's direction, and then the order of `sides`.
-spec fn comes_before(request: Request, a: Side, b: Side) -> Bool {
-  previous = request.previous?.side
-  if previous == a or previous == b { return previous == a }
-  if is_led_to(request, a) or is_led_to(request, b) { return is_led_to(request, a) }
-  request.sides.find(a) is some(first) and request.sides.find(b) is some(later) and first < later
-}
-
-// Ties the areas that the code compares to those of the placed panel, and of any spot on `side`.
-proof fn compares_true_areas(request: Request, side: Side, spot: Rect) {
-  require is_room(request, side, spot)
-
-  claim offer_of(request, side) is some(offer)
-    and geometry.visible_area(request.clips)?.limit(request.size) is some(full)
-    and 0 <= area_of(spot) <= offer.size.area() <= full.area()
-    and (offer.size == full or offer.size.area() < full.area() or full.area() == 0)
-    and if width_of(spot) == full.width and height_of(spot) == full.height { offer.size == full }
-  claim if winner_of(request) is some(best) and place(request) returns placement {
-    area_of(placement.rect) == best.size.area()
-  }
-
-  offers_no_less(request, side, spot)
-}
-
-proof fn cut_down_is_full_size(request: Request, rect: Rect) {
-  require is_visible(request, rect) and is_allowed_size(request, rect)
-
-  claim if geometry.visible_area(request.clips)?.limit(request.size) is some(full)
-      and width_of(rect) == full.width
-      and height_of(rect) == full.height {
-    is_full_size(request, rect)
-  }
-}
-
-proof fn area_grows(width: Int, height: Int, wider: Int, taller: Int) {
-  require 0 <= width <= wider and 0 <= height <= taller
-
-  claim 0 <= width * height <= wider * taller
-  claim (width * height == wider * taller)
-    == (wider * taller == 0 or (width == wider and height == taller))
 }
 
 // `moved` differs from `request` only in where its anchor and its regions are, and in its previous
@@ -223,16 +171,6 @@ proof fn usual_follows(request: Request, moved: Request, side: Side, dx: Int, dy
     follows(first, second, dx, dy)
   }
 }
-
-spec fn follows(from: Rect, to: Rect, dx: Int, dy: Int) -> Bool {
-  is_within(to.left - from.left, dx)
-    and is_within(to.right - from.right, dx)
-    and is_within(to.top - from.top, dy)
-    and is_within(to.bottom - from.bottom, dy)
-}
-
-// Whether `step` goes the same way as `limit`, and no further.
-spec fn is_within(step: Int, limit: Int) -> Bool { min(0, limit) <= step <= max(0, limit) }
 
 // Feeding a placement back in can't start it flickering. Only its reasons may change.
 pub proof fn stays_still_if_nothing_changes(request: Request) {
@@ -299,8 +237,4 @@ proof fn stays_on_without_regions(request: Request, previous: Placement) {
   stays_on(request, previous)
   returns_without_regions(request)
   returns_without_regions(Request { ..request, previous })
-}
-
-spec fn looks_the_same(a: Placement, b: Placement) -> Bool {
-  a == Placement { ..b, rejections: a.rejections }
 }

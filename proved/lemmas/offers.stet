@@ -1,10 +1,6 @@
-// Lemmas that tie the claims' terms to what the code finds on each side. Only steps use these.
+// Lemmas that tie the claims' terms to what the code finds on each side.
 
 part of proved
-
-spec fn usual_of(request: Request, side: Side) -> Candidate? {
-  choice.usual_candidate(request, geometry.visible_area(request.clips), side)
-}
 
 fn offer_of(request: Request, side: Side) -> Candidate? {
   choice.offers(request, geometry.visible_area(request.clips))[Int(side)]
@@ -13,11 +9,6 @@ fn offer_of(request: Request, side: Side) -> Candidate? {
 fn winner_of(request: Request) -> Candidate? {
   visible = geometry.visible_area(request.clips)
   choice.winner(request, visible, choice.offers(request, visible))
-}
-
-spec fn placed_at(request: Request, offer: Candidate?) -> Rect? {
-  candidate = try offer
-  if candidate.room.can_hold(candidate.size) { avoiding.rect_of(request, candidate) } else { none }
 }
 
 proof fn means_the_same_by_clear(request: Request, rect: Rect) {
@@ -71,6 +62,13 @@ proof fn offers_the_same(a: Request, b: Request, side: Side) {
   claim offer_of(a, side) == offer_of(b, side)
 }
 
+proof fn offers_the_same_everywhere(a: Request, b: Request) {
+  require b == Request { ..a, previous: b.previous, parent: b.parent }
+
+  claim choice.offers(a, geometry.visible_area(a.clips))
+    == choice.offers(b, geometry.visible_area(b.clips))
+}
+
 proof fn places_the_best_offer(request: Request) {
   claim if place(request) returns placement {
     winner_of(request) is some(best)
@@ -106,11 +104,20 @@ proof fn offers_no_less(request: Request, side: Side, spot: Rect) {
   }
 }
 
-proof fn offers_the_same_everywhere(a: Request, b: Request) {
-  require b == Request { ..a, previous: b.previous, parent: b.parent }
+// Ties the areas that the code compares to those of the placed panel, and of any spot on `side`.
+proof fn compares_true_areas(request: Request, side: Side, spot: Rect) {
+  require is_room(request, side, spot)
 
-  claim choice.offers(a, geometry.visible_area(a.clips))
-    == choice.offers(b, geometry.visible_area(b.clips))
+  claim offer_of(request, side) is some(offer)
+    and geometry.visible_area(request.clips)?.limit(request.size) is some(full)
+    and 0 <= area_of(spot) <= offer.size.area() <= full.area()
+    and (offer.size == full or offer.size.area() < full.area() or full.area() == 0)
+    and if width_of(spot) == full.width and height_of(spot) == full.height { offer.size == full }
+  claim if winner_of(request) is some(best) and place(request) returns placement {
+    area_of(placement.rect) == best.size.area()
+  }
+
+  offers_no_less(request, side, spot)
 }
 
 // The search for a clear area could only fail to return by running out of memory.
@@ -153,24 +160,4 @@ proof fn regions_make_no_room(request: Request) {
   places_the_best_offer(request)
   returns_without_regions(without_regions(request))
   if place(request) returns placement { is_unhindered_without_regions(request, placement.side) }
-}
-
-// Where `place_or_cover` puts a panel that `place` can't.
-proof fn falls_back(request: Request) {
-  require not (place(request) returns _)
-
-  claim if place_or_cover(request) returns placement {
-    if placement.is_forced {
-      choice.forced_winner(request) is some(best)
-        and best.side == placement.side
-        and placed_at(request, best) == placement.rect
-    } else {
-      usual_rect(request, placement.side) == placement.rect
-    }
-  }
-
-  if place_or_cover(request) returns placement {
-    is_unhindered_without_regions(request, placement.side)
-    stays_put_if_unhindered(without_regions(request), placement.side)
-  }
 }

@@ -1,0 +1,41 @@
+// Lemmas about what `place_or_cover` does when `place` fails.
+
+part of proved
+
+// Where `place_or_cover` puts a panel that `place` can't.
+proof fn falls_back(request: Request) {
+  require not (place(request) returns _)
+
+  claim if place_or_cover(request) returns placement {
+    if placement.is_forced {
+      choice.forced_winner(request) is some(best)
+        and best.side == placement.side
+        and placed_at(request, best) == placement.rect
+    } else {
+      usual_rect(request, placement.side) == placement.rect
+    }
+  }
+
+  if place_or_cover(request) returns placement {
+    is_unhindered_without_regions(request, placement.side)
+    stays_put_if_unhindered(without_regions(request), placement.side)
+  }
+}
+
+proof fn fails_alike_unless_blocked(request: Request) {
+  claim if answer_from_place(request) is :failed(no_room) {
+    if no_room.rejections.any(each => each.reason == :blocked) {
+      place(without_regions(request)) returns _
+    } else {
+      answer_from_place(without_regions(request)) == :failed(no_room)
+    }
+  }
+
+  returns_without_regions(without_regions(request))
+}
+
+proof fn opens_if_it_can_be_forced(request: Request) {
+  require choice.forced_winner(request) is not none
+
+  claim answer_from_cover(request) is :placed(_)
+}
