@@ -5,7 +5,7 @@
 // - The general lemmas are in proved/lemmas/. Only steps use those, so you can tell what's proved
 //   without reading them.
 
-part proved/fitting, proved/vanishing, proved/sides, proved/position
+part proved/fitting, proved/vanishing, proved/sides, proved/holding_steady, proved/position
 part proved/shifting, proved/arrows, proved/regions, proved/covering, proved/reasons
 part proved/requests
 part proved/lemmas/offers, proved/lemmas/fallbacks, proved/lemmas/sizes

@@ -86,50 +86,3 @@ pub proof fn a_shift_never_costs_it_its_arrow(request: Request) {
     has_an_arrow_if_it_can(request, plain.side, plain.rect, aim)
   }
 }
-
-// This adds the step that `moves_no_further_than_its_anchor` leaves out, in which a panel starts or
-// stops being forced. If it keeps its size, no shift makes it jump then.
-pub proof fn holds_steady_as_it_is_forced(request: Request, moved: Request, dx: Int, dy: Int) {
-  require request.avoid.is_empty()
-  require moved
-    == Request { ..request, anchor: moved.anchor, previous: moved.previous, parent: moved.parent }
-  require moved.anchor.left == request.anchor.left + dx
-    and moved.anchor.right == request.anchor.right + dx
-  require moved.anchor.top == request.anchor.top + dy
-    and moved.anchor.bottom == request.anchor.bottom + dy
-
-  claim if place_or_cover(request) returns first
-      and place_or_cover(moved) returns second
-      and first.side == second.side
-      and is_same_size(first.rect, second.rect) {
-    follows(first.rect, second.rect, dx, dy)
-  }
-
-  // Forced or not, the panel is where it would slide to in the whole visible area.
-  slides_into_view(request)
-
-  // So it is after the move, and only those two need comparing.
-  slides_into_view(moved)
-  if place_or_cover(request) returns first and place_or_cover(moved) returns second {
-    prove if is_slid_into_view(request, first.side, first.rect)
-        and is_slid_into_view(moved, first.side, second.rect)
-        and is_same_size(first.rect, second.rect) {
-      follows(first.rect, second.rect, dx, dy)
-    }
-  }
-}
-
-// Whether `rect` is where the code would put a panel of its size that had the whole visible area.
-spec fn is_slid_into_view(request: Request, side: Side, rect: Rect) -> Bool {
-  visible = geometry.visible_area(request.clips) else return false
-  size = Extent { width: width_of(rect), height: height_of(rect) }
-  placed_at(request, Candidate { side, room: visible, size }) == rect
-}
-
-proof fn slides_into_view(request: Request) {
-  require request.avoid.is_empty()
-
-  claim if place_or_cover(request) returns placement {
-    is_slid_into_view(request, placement.side, placement.rect)
-  }
-}

@@ -1,4 +1,4 @@
-// Which side a panel takes, and how it holds steady there.
+// Which side a panel takes.
 
 part of proved
 
@@ -108,133 +108,4 @@ pub proof fn takes_the_first_of_equal_sides(request: Request, side: Side, spot: 
   }
 
   compares_true_areas(request, side, spot)
-}
-
-// `moved` differs from `request` only in where its anchor and its regions are, and in its previous
-// placement and its parent's, since a submenu's anchor moves when its parent does.
-pub proof fn moves_no_further_than_its_anchor(request: Request, moved: Request, dx: Int, dy: Int) {
-  require moved == Request {
-    ..request,
-    anchor: moved.anchor,
-    previous: moved.previous,
-    parent: moved.parent,
-    avoid: moved.avoid,
-  }
-
-  require moved.anchor.left == request.anchor.left + dx
-    and moved.anchor.right == request.anchor.right + dx
-  require moved.anchor.top == request.anchor.top + dy
-    and moved.anchor.bottom == request.anchor.bottom + dy
-
-  claim if place(request) returns first
-      and place(moved) returns second
-      and first.side == second.side
-      and is_unhindered(request, first.side)
-      and is_unhindered(moved, first.side) {
-    follows(first.rect, second.rect, dx, dy)
-  }
-
-  claim if place_or_cover(request) returns first
-      and place_or_cover(moved) returns second
-      and first.side == second.side
-      and first.is_forced
-      and second.is_forced {
-    follows(first.rect, second.rect, dx, dy)
-  }
-
-  if place(request) returns first {
-    if is_unhindered(request, first.side) and is_unhindered(moved, first.side) {
-      stays_put_if_unhindered(request, first.side)
-
-      // The panel is at its usual rectangle after the move too, so only those need comparing.
-      stays_put_if_unhindered(moved, first.side)
-      usual_follows(request, moved, first.side, dx, dy)
-    }
-  }
-}
-
-proof fn usual_follows(request: Request, moved: Request, side: Side, dx: Int, dy: Int) {
-  require moved == Request {
-    ..request,
-    anchor: moved.anchor,
-    previous: moved.previous,
-    parent: moved.parent,
-    avoid: moved.avoid,
-  }
-
-  require moved.anchor.left == request.anchor.left + dx
-    and moved.anchor.right == request.anchor.right + dx
-  require moved.anchor.top == request.anchor.top + dy
-    and moved.anchor.bottom == request.anchor.bottom + dy
-
-  claim if usual_rect(request, side) is some(first) and usual_rect(moved, side) is some(second) {
-    follows(first, second, dx, dy)
-  }
-}
-
-// Feeding a placement back in can't start it flickering. Only its reasons may change.
-pub proof fn stays_still_if_nothing_changes(request: Request) {
-  claim if place(request) returns first {
-    looks_the_same(place(Request { ..request, previous: first }), first)
-  }
-
-  claim if place_or_cover(request) returns first {
-    looks_the_same(place_or_cover(Request { ..request, previous: first }), first)
-  }
-
-  if place_or_cover(request) returns first {
-    again = Request { ..request, previous: first }
-    stays_on(request, first)
-
-    // These settle the case in which `place` succeeds, which is otherwise slow to prove.
-    covers_as_a_last_resort(request)
-
-    // The same holds for the second call.
-    covers_as_a_last_resort(again)
-
-    if not (place(request) returns _) and not (place(again) returns _) {
-      stays_on_with_no_clear_side(request, first)
-    }
-  }
-}
-
-proof fn stays_on_with_no_clear_side(request: Request, previous: Placement) {
-  require not (place(request) returns _) and not (place(Request { ..request, previous }) returns _)
-
-  spec again = Request { ..request, previous }
-
-  claim if place_or_cover(request) returns first and first.side == previous.side {
-    looks_the_same(place_or_cover(again), first)
-  }
-
-  gives_up_the_regions_if_it_must(request)
-  gives_up_the_regions_if_it_must(again)
-  returns_without_regions(without_regions(request))
-  returns_without_regions(without_regions(again))
-  stays_on_without_regions(without_regions(request), previous)
-}
-
-// Only the side of a previous placement counts.
-proof fn stays_on(request: Request, previous: Placement) {
-  spec again = Request { ..request, previous }
-
-  claim if place(request) returns first and first.side == previous.side {
-    looks_the_same(place(again), first)
-  }
-
-  claim (answer_from_place(request) is :failed(_)) == (answer_from_place(again) is :failed(_))
-
-  offers_the_same_everywhere(request, again)
-}
-
-proof fn stays_on_without_regions(request: Request, previous: Placement) {
-  require request.avoid.is_empty()
-
-  claim if place_or_cover(request) returns first and first.side == previous.side {
-    looks_the_same(place_or_cover(Request { ..request, previous }), first)
-  }
-
-  stays_on(request, previous)
-  returns_without_regions(request)
-  returns_without_regions(Request { ..request, previous })
 }
