@@ -9,6 +9,7 @@ part proved/fitting, proved/vanishing, proved/sides, proved/holding_steady, prov
 part proved/shifting, proved/arrows, proved/regions, proved/covering, proved/reasons
 part proved/requests
 part proved/lemmas/offers, proved/lemmas/fallbacks, proved/lemmas/sizes
+part proved/lemmas/equivalent_requests
 
 import ./avoiding
 import ./choice { Candidate }

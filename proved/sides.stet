@@ -30,45 +30,7 @@ pub proof fn is_not_led_up_or_down_if_it_prefers_sideways(request: Request) {
   claim answer_from_place(request) == answer_from_place(alone)
   claim answer_from_cover(request) == answer_from_cover(alone)
 
-  places_alike(request, alone)
-  places_alike(without_regions(request), without_regions(alone))
-  prove choice.forced_winner(request) == choice.forced_winner(alone)
-  covers_alike(request, alone)
-}
-
-proof fn covers_alike(request: Request, other: Request) {
-  require other == Request { ..request, parent: other.parent, min_size: other.min_size }
-  require choice.forced_winner(request) == choice.forced_winner(other)
-
-  claim if answer_from_place(request) returns answer
-      and answer_from_place(other) == answer
-      and answer_from_place(without_regions(request)) == answer_from_place(without_regions(other)) {
-    answer_from_cover(request) == answer_from_cover(other)
-  }
-}
-
-proof fn places_alike(request: Request, alone: Request) {
-  require alone == Request { ..request, parent: none } and choice.parent_direction(request) is none
-
-  claim answer_from_place(request) == answer_from_place(alone)
-
-  visible = geometry.visible_area(request.clips)
-  if choice.offers(request, visible) returns offers {
-    chooses_alike(request, alone, visible, offers)
-  }
-}
-
-proof fn chooses_alike(request: Request, alone: Request, visible: Rect?, offers: choice.Offers) {
-  require alone == Request { ..request, parent: none } and choice.parent_direction(request) is none
-  require every side: Side {
-    if offers[Int(side)] is some(offer) { offer.side == side }
-  }
-
-  spec winner = choice.winner(request, visible, offers)
-
-  claim choice.winner(alone, visible, offers) == winner
-  claim choice.rejections(alone, visible, offers, winner)
-    == choice.rejections(request, visible, offers, winner)
+  equivalents_get_the_same_answers(request, alone)
 }
 
 // A panel that's shrunk on its previous side leaves only to be at full size, or to more than
