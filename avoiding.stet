@@ -1,6 +1,6 @@
 // Keeps a panel off the regions that its request asks it to avoid.
 
-import ./choice { Candidate }
+import ./choice { Offer }
 import ./geometry { Extent, Rect, Side }
 import ./layout
 import ./popover { Request }
@@ -27,72 +27,73 @@ pub fn covered(request: Request, rect: Rect) -> List<Int> {
 }
 
 // Slides and shrinks a panel on its side until it's clear. Returns none if the side is blocked.
-pub fn keep_clear(request: Request, usual: Candidate) -> Candidate? {
-  proved require usual.room.can_hold(usual.size)
+pub fn keep_clear(request: Request, usual: Offer) -> Offer? {
+  proved require usual.bounds.can_hold(usual.size)
   proved require usual.size.width <= request.size.width and usual.size.height <= request.size.height
   proved require choice.is_large_enough(request, usual.size, usual.size.width)
-  proved require near_edge(usual.room, usual.side) >= near_limit(request, usual.side)
+  proved require near_edge(usual.bounds, usual.side) >= near_limit(request, usual.side)
 
   claim is_best(request, usual, result)
   claim if result is some(best) { is_within(request, usual, best) }
 
   if request.avoid.is_empty() { return usual }
 
-  rect = layout.position(request, usual.side, usual.size, usual.room)
+  rect = layout.position(request, usual.side, usual.size, usual.bounds)
   if covered(request, rect).is_empty() { return usual }
 
   facing = rect.along(usual.side).overlap(request.anchor.along(usual.side))
-  try best_of(request, clear_options(request, usual, facing))
+  try best_of(request, clear_offers(request, usual, facing))
 }
 
 // Returns the best fit in each of the side's clear areas.
-fn clear_options(request: Request, usual: Candidate, facing: Int) -> List<Candidate> {
+fn clear_offers(request: Request, usual: Offer, facing: Int) -> List<Offer> {
   proved require request.size.width > 0 and request.size.height > 0
   proved require facing <= facing_of(request, usual.side, request.anchor)
-  proved require near_edge(usual.room, usual.side) >= near_limit(request, usual.side)
+  proved require near_edge(usual.bounds, usual.side) >= near_limit(request, usual.side)
 
-  claim every option in result {
-    is_fit(request, usual.side, usual.room, usual.size, facing, option)
-      and is_clear(request, rect_of(request, option))
+  claim every offer in result {
+    is_fit(request, usual.side, usual.bounds, usual.size, facing, offer)
+      and is_clear(request, rect_of(request, offer))
   }
 
   claim every spot: Rect {
-    if fits(request, usual.side, usual.room, usual.size, facing, spot) and is_clear(request, spot) {
-      any option in result { is_as_good(request, option, spot) }
+    if fits(request, usual.side, usual.bounds, usual.size, facing, spot)
+        and is_clear(request, spot) {
+      any offer in result { is_as_good(request, offer, spot) }
     }
   }
 
-  Candidate { side, room, size } = usual
-  areas = clear_areas(room, side, request.avoid.filter(region => counts(request, region)))
-  options = areas.filter_map(area => fit(request, side, area, size, facing))
+  Offer { side, bounds, size } = usual
+  areas = clear_areas(bounds, side, request.avoid.filter(region => counts(request, region)))
+  offers = areas.filter_map(area => fit(request, side, area, size, facing))
 
   prove every spot: Rect {
-    if fits(request, side, room, size, facing, spot) and is_clear(request, spot) {
-      any option in options { is_as_good(request, option, spot) }
+    if fits(request, side, bounds, size, facing, spot) and is_clear(request, spot) {
+      any offer in offers { is_as_good(request, offer, spot) }
     }
   } by {
-    prove if fits(request, side, room, size, facing, spot) { spot.covers(spot) }
+    prove if fits(request, side, bounds, size, facing, spot) { spot.covers(spot) }
     if areas.first_where(area => area.holds(spot)) is some(area) {
       prove fits(request, side, area, size, facing, spot)
     }
   }
 
-  options
+  offers
 }
 
-fn best_of(request: Request, options: [Candidate]) -> Candidate? {
-  proved require every option in options {
-    option.room.can_hold(option.size) and option.side == options[0].side
+fn best_of(request: Request, offers: [Offer]) -> Offer? {
+  proved require every offer in offers {
+    offer.bounds.can_hold(offer.size) and offer.side == offers[0].side
   }
 
-  claim if result is some(best) { options.has(best) }
+  claim if result is some(best) { offers.has(best) }
   claim every spot: Rect {
-    if any option in options { is_as_good(request, option, spot) } {
+    if any offer in offers { is_as_good(request, offer, spot) } {
       result is some(best) and is_as_good(request, best, spot)
     }
   }
 
-  try options.max_by(option => rank(request, option))
+  try offers.max_by(offer => rank(request, offer))
 }
 
 // Cuts a side's room into clear areas, which may overlap. Each reaches the room's near edge, and
@@ -180,34 +181,34 @@ fn near_edge(rect: Rect, side: Side) -> Int {
 
 // Fits as much of `most` into the area as it can hold. `facing` is the length along which the panel
 // would usually face its anchor, and is negative if it wouldn't face it at all.
-fn fit(request: Request, side: Side, area: Rect, most: Extent, facing: Int) -> Candidate? {
+fn fit(request: Request, side: Side, area: Rect, most: Extent, facing: Int) -> Offer? {
   proved require facing <= facing_of(request, side, request.anchor)
   proved require near_edge(area, side) >= near_limit(request, side)
 
-  claim if result is some(option) { is_fit(request, side, area, most, facing, option) }
+  claim if result is some(offer) { is_fit(request, side, area, most, facing, offer) }
   claim every spot: Rect {
     if fits(request, side, area, most, facing, spot) {
-      result is some(option) and is_as_good(request, option, spot)
+      result is some(offer) and is_as_good(request, offer, spot)
     }
   }
 
   size = area.limit(most)
   if not choice.is_large_enough(request, size, most.width) { return none }
-  if facing < 0 { return Candidate { side, room: area, size } }
+  if facing < 0 { return Offer { side, bounds: area, size } }
 
   // This is how far the panel may stick out past either end of the anchor.
   reach = size.along(side) - facing.ceil_div(2)
   anchor = request.anchor.along(side)
-  room = try area.between(side, anchor.start - reach, anchor.end + reach)
-  if reach >= 0 and room.can_hold(size) { Candidate { side, room, size } } else { none }
+  bounds = try area.between(side, anchor.start - reach, anchor.end + reach)
+  if reach >= 0 and bounds.can_hold(size) { Offer { side, bounds, size } } else { none }
 }
 
 // Of the ways to be clear on one side, the highest of these wins. The parts are compared in order.
-fn rank(request: Request, option: Candidate) -> (Int, Int, Int, Int, Int) {
-  require option.room.can_hold(option.size)
+fn rank(request: Request, offer: Offer) -> (Int, Int, Int, Int, Int) {
+  require offer.bounds.can_hold(offer.size)
 
-  Candidate { side, room, size } = option
-  start = layout.position(request, side, size, room).along(side).start
+  Offer { side, bounds, size } = offer
+  start = layout.position(request, side, size, bounds).along(side).start
   shifted = layout.shifted_start(request, side, size.along(side))
   (size.area(), size.width, size.height, -(start - shifted).abs(), -start)
 }
@@ -227,10 +228,10 @@ pub spec fn reaches(area: Rect, side: Side, rect: Rect) -> Bool {
   area.holds(rect) and near_edge(rect, side) == near_edge(area, side)
 }
 
-pub spec fn rect_of(request: Request, candidate: Candidate) -> Rect {
-  require candidate.room.can_hold(candidate.size)
+pub spec fn rect_of(request: Request, offer: Offer) -> Rect {
+  require offer.bounds.can_hold(offer.size)
 
-  layout.position(request, candidate.side, candidate.size, candidate.room)
+  layout.position(request, offer.side, offer.size, offer.bounds)
 }
 
 // The nearest that a panel's near edge may be to its anchor.
@@ -270,57 +271,57 @@ spec fn is_fit(
   area: Rect,
   most: Extent,
   facing: Int,
-  option: Candidate,
+  offer: Offer,
 ) -> Bool {
-  option.side == side
-    and option.room.can_hold(option.size)
-    and reaches(area, side, option.room)
-    and fits(request, side, area, most, facing, rect_of(request, option))
+  offer.side == side
+    and offer.bounds.can_hold(offer.size)
+    and reaches(area, side, offer.bounds)
+    and fits(request, side, area, most, facing, rect_of(request, offer))
 }
 
 // Whether the panel may slide and shrink from its usual place to `spot`, and would be clear there.
-pub spec fn is_option(request: Request, usual: Candidate, spot: Rect) -> Bool {
-  require usual.room.can_hold(usual.size)
+pub spec fn is_clear_rect(request: Request, usual: Offer, spot: Rect) -> Bool {
+  require usual.bounds.can_hold(usual.size)
 
   facing = facing_of(request, usual.side, rect_of(request, usual))
-  fits(request, usual.side, usual.room, usual.size, facing, spot) and is_clear(request, spot)
+  fits(request, usual.side, usual.bounds, usual.size, facing, spot) and is_clear(request, spot)
 }
 
 // Whether `offer` keeps to the room and the size that the panel would usually have.
-pub spec fn is_within(request: Request, usual: Candidate, offer: Candidate) -> Bool {
+pub spec fn is_within(request: Request, usual: Offer, offer: Offer) -> Bool {
   offer.side == usual.side
-    and reaches(usual.room, usual.side, offer.room)
-    and offer.room.can_hold(offer.size)
+    and reaches(usual.bounds, usual.side, offer.bounds)
+    and offer.bounds.can_hold(offer.size)
     and offer.size.width <= usual.size.width
     and offer.size.height <= usual.size.height
     and choice.is_large_enough(request, offer.size, usual.size.width)
 }
 
-// Whether `offer` is the best option, or none if there isn't one.
-pub spec fn is_best(request: Request, usual: Candidate, offer: Candidate?) -> Bool {
+// Whether `offer` gives the best clear rectangle, or is none if there isn't one.
+pub spec fn is_best(request: Request, usual: Offer, offer: Offer?) -> Bool {
   opaque
-  if not usual.room.can_hold(usual.size) { return false }
+  if not usual.bounds.can_hold(usual.size) { return false }
   if is_clear(request, rect_of(request, usual)) and offer != usual { return false }
-  best = offer else return every spot: Rect { not is_option(request, usual, spot) }
+  best = offer else return every spot: Rect { not is_clear_rect(request, usual, spot) }
   is_within(request, usual, best)
-    and is_option(request, usual, rect_of(request, best))
+    and is_clear_rect(request, usual, rect_of(request, best))
     and every spot: Rect {
-      if is_option(request, usual, spot) { is_as_good(request, best, spot) }
+      if is_clear_rect(request, usual, spot) { is_as_good(request, best, spot) }
     }
 }
 
-// Whether `spot` would rank no higher than the option.
-pub spec fn is_as_good(request: Request, option: Candidate, spot: Rect) -> Bool {
+// Whether `spot` would rank no higher than the offer.
+pub spec fn is_as_good(request: Request, offer: Offer, spot: Rect) -> Bool {
   opaque
-  if not option.room.can_hold(option.size) { return false }
+  if not offer.bounds.can_hold(offer.size) { return false }
 
-  Candidate { side, size, .. } = option
+  Offer { side, size, .. } = offer
   area = spot.width() * spot.height()
   if area != size.area() { return area < size.area() }
   if spot.width() != size.width { return spot.width() < size.width }
   if spot.height() != size.height { return spot.height() < size.height }
 
   shifted = layout.shifted_start(request, side, size.along(side))
-  (start, other) = (rect_of(request, option).along(side).start, spot.along(side).start)
+  (start, other) = (rect_of(request, offer).along(side).start, spot.along(side).start)
   ((start - shifted).abs(), start) <= ((other - shifted).abs(), other)
 }

@@ -5,16 +5,22 @@ import ./geometry { Extent, Length, Rect, Side }
 import ./layout
 import ./popover { Reason, Rejection, Request }
 
-// A permitted side that has room, the area that the panel may slide in, and its size there.
-pub data Candidate { side: Side, room: Rect, size: Extent }
+// A way to place the panel on one side. `layout.position` turns it into a rectangle.
+pub data Offer {
+  side: Side,
+  // The area that the panel has to stay inside as it slides. That's usually the side's room.
+  // Regions narrow it to a clear part of that, and a forced panel has the whole visible area.
+  bounds: Rect,
+  size: Extent,
+}
 
 // What each side offers, clockwise from the top. Finding that among many regions is most of a
 // call's work, so it's only done once.
-pub type Offers = [Candidate?; 4]
+pub type Offers = [Offer?; 4]
 
 pub fn offers(request: Request, visible: Rect?) -> Offers {
   claim every side: Side {
-    if usual_candidate(request, visible, side) is some(usual) {
+    if usual_offer(request, visible, side) is some(usual) {
       avoiding.is_best(request, usual, result[Int(side)])
         and if result[Int(side)] is some(offer) { avoiding.is_within(request, usual, offer) }
     } else {
@@ -23,14 +29,14 @@ pub fn offers(request: Request, visible: Rect?) -> Offers {
   }
 
   [
-    candidate(request, visible, :top),
-    candidate(request, visible, :right),
-    candidate(request, visible, :bottom),
-    candidate(request, visible, :left),
+    clear_offer(request, visible, :top),
+    clear_offer(request, visible, :right),
+    clear_offer(request, visible, :bottom),
+    clear_offer(request, visible, :left),
   ]
 }
 
-pub fn winner(request: Request, visible: Rect?, offered: Offers) -> Candidate? {
+pub fn winner(request: Request, visible: Rect?, offered: Offers) -> Offer? {
   proved require every side: Side {
     if offered[Int(side)] is some(offer) { offer.side == side }
   }
@@ -46,16 +52,16 @@ pub fn winner(request: Request, visible: Rect?, offered: Offers) -> Candidate? {
 }
 
 // The side with the highest score wins. The parts are compared in order.
-fn score(request: Request, visible: Rect?, candidate: Candidate) -> (Bool, Int, Int) {
+fn score(request: Request, visible: Rect?, offer: Offer) -> (Bool, Int, Int) {
   // No side can help a panel that's larger than the visible area, so that isn't held against any.
-  is_full_size = visible?.limit(request.size) == candidate.size
+  is_full_size = visible?.limit(request.size) == offer.size
 
   // The previous side counts double. Without that head start, a shrunk panel would flicker between
   // sides with about the same room. If that side always won, the panel could dwindle to a sliver.
-  area = candidate.size.area()
-  weighted_area = if request.previous?.side == candidate.side { 2 * area } else { area }
+  area = offer.size.area()
+  weighted_area = if request.previous?.side == offer.side { 2 * area } else { area }
 
-  (is_full_size, weighted_area, preference(request, candidate.side))
+  (is_full_size, weighted_area, preference(request, offer.side))
 }
 
 // Breaks a tie between permitted sides, in favor of the higher number.
@@ -75,7 +81,7 @@ pub fn parent_direction(request: Request) -> Side? {
 
 // Gives the panel the whole visible area, for when no side has room. A side where it can stay off
 // the anchor by giving up its gap comes first, then its previous side, and then the roomiest.
-pub fn forced_winner(request: Request) -> Candidate? {
+pub fn forced_winner(request: Request) -> Offer? {
   visible = try geometry.visible_area(request.clips)
   size = try size_in(request, visible, visible)
   permitted = Side.all.filter(side => request.sides.has(side))
@@ -88,18 +94,18 @@ pub fn forced_winner(request: Request) -> Candidate? {
     )
   )
 
-  Candidate { side: best, room: visible, size }
+  Offer { side: best, bounds: visible, size }
 }
 
-fn candidate(request: Request, visible: Rect?, side: Side) -> Candidate? {
-  avoiding.keep_clear(request, try usual_candidate(request, visible, side))
+fn clear_offer(request: Request, visible: Rect?, side: Side) -> Offer? {
+  avoiding.keep_clear(request, try usual_offer(request, visible, side))
 }
 
 // What the side would offer if there were nothing to avoid.
-pub fn usual_candidate(request: Request, visible: Rect?, side: Side) -> Candidate? {
+pub fn usual_offer(request: Request, visible: Rect?, side: Side) -> Offer? {
   if not request.sides.has(side) { return none }
   room = try room_on(request, visible, side)
-  Candidate { side, room, size: try size_in(request, try visible, room) }
+  Offer { side, bounds: room, size: try size_in(request, try visible, room) }
 }
 
 fn room_on(request: Request, visible: Rect?, side: Side) -> Rect? {
@@ -127,7 +133,7 @@ pub fn rejections(
   request: Request,
   visible: Rect?,
   offered: Offers,
-  winner: Candidate?,
+  winner: Offer?,
 ) -> List<Rejection> {
   Side.all.filter(side => winner?.side != side).map(side => Rejection {
     side,
@@ -140,14 +146,14 @@ pub fn reason(
   request: Request,
   visible: Rect?,
   side: Side,
-  offer: Candidate?,
-  winner: Candidate?,
+  offer: Offer?,
+  winner: Offer?,
 ) -> Reason {
   if not request.sides.has(side) { return :not_permitted }
 
   // If there's no winner, that's because no side has an offer.
   (some(loser), some(best)) = (offer, winner) else {
-    return if usual_candidate(request, visible, side) is none { :no_room } else { :blocked }
+    return if usual_offer(request, visible, side) is none { :no_room } else { :blocked }
   }
 
   if is_smaller(loser.size, best.size) { return :less_room }

@@ -5,7 +5,7 @@ pub module
 must not panic
 
 import ./avoiding
-import ./choice { Candidate }
+import ./choice { Offer }
 import ./geometry
 import ./layout
 
@@ -168,9 +168,9 @@ export fn place(request: Request) -> Placement fails NoRoom {
   offers = choice.offers(request, visible)
   winner = choice.winner(request, visible, offers)
   rejections = choice.rejections(request, visible, offers, winner)
-  some(Candidate { side, room, size }) = winner else fail NoRoom { rejections }
+  some(Offer { side, bounds, size }) = winner else fail NoRoom { rejections }
 
-  rect = layout.position(request, side, size, room)
+  rect = layout.position(request, side, size, bounds)
   arrow = layout.arrow(request, side, rect)
   covered = avoiding.covered(request, rect)
   Placement {
@@ -197,8 +197,8 @@ export fn place_or_cover(request: Request) -> Placement fails NoRoom {
       return Placement { ..usual, covered: avoiding.covered(request, usual.rect) }
     }
 
-    some(Candidate { side, room, size }) = choice.forced_winner(request) else fail no_room
-    rect = layout.position(request, side, size, room)
+    some(Offer { side, bounds, size }) = choice.forced_winner(request) else fail no_room
+    rect = layout.position(request, side, size, bounds)
     Placement {
       rect,
       side,

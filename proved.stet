@@ -12,7 +12,7 @@ part proved/lemmas/offers, proved/lemmas/fallbacks, proved/lemmas/sizes
 part proved/lemmas/equivalent_requests
 
 import ./avoiding
-import ./choice { Candidate }
+import ./choice { Offer }
 import ./geometry { Extent, Rect, Side }
 import ./layout
 import ./popover { Arrow, NoRoom, Placement, Reason, Rejection, Request, place, place_or_cover }
@@ -157,13 +157,13 @@ spec fn usual_rect(request: Request, side: Side) -> Rect? {
   placed_at(request, usual_of(request, side))
 }
 
-spec fn usual_of(request: Request, side: Side) -> Candidate? {
-  choice.usual_candidate(request, geometry.visible_area(request.clips), side)
+spec fn usual_of(request: Request, side: Side) -> Offer? {
+  choice.usual_offer(request, geometry.visible_area(request.clips), side)
 }
 
-spec fn placed_at(request: Request, offer: Candidate?) -> Rect? {
-  candidate = try offer
-  if candidate.room.can_hold(candidate.size) { avoiding.rect_of(request, candidate) } else { none }
+spec fn placed_at(request: Request, offered: Offer?) -> Rect? {
+  offer = try offered
+  if offer.bounds.can_hold(offer.size) { avoiding.rect_of(request, offer) } else { none }
 }
 
 // Whether no region is in the way of the usual rectangle on this side. With no regions, none is.

@@ -112,22 +112,22 @@ spec fn room_for(request: Request, side: Side) -> Int {
 }
 
 // The same area, as the code measures it.
-spec fn measured_room(request: Request, best: Candidate, side: Side) -> Int {
-  best.room.beside(request.anchor, side, layout.distance(request))?.limit(best.size).area() else 0
+spec fn measured_room(request: Request, best: Offer, side: Side) -> Int {
+  best.bounds.beside(request.anchor, side, layout.distance(request))?.limit(best.size).area() else 0
 }
 
-proof fn measures_true_room(request: Request, best: Candidate, side: Side) {
+proof fn measures_true_room(request: Request, best: Offer, side: Side) {
   require choice.forced_winner(request) == best
 
   claim room_for(request, side) == measured_room(request, best, side)
 }
 
 // Whether the code finds that the panel can stay off its anchor on this side.
-spec fn can_clear(request: Request, best: Candidate, side: Side) -> Bool {
-  best.room.beside(request.anchor, side, distance: 0)?.can_hold(best.size) else false
+spec fn can_clear(request: Request, best: Offer, side: Side) -> Bool {
+  best.bounds.beside(request.anchor, side, distance: 0)?.can_hold(best.size) else false
 }
 
-proof fn forced_winner_leads(request: Request, best: Candidate, other: Side) {
+proof fn forced_winner_leads(request: Request, best: Offer, other: Side) {
   require choice.forced_winner(request) == best and request.previous?.side != best.side
   require request.sides.has(other) and other != best.side
 

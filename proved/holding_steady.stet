@@ -84,7 +84,7 @@ pub proof fn holds_steady_as_it_is_forced(request: Request, moved: Request, dx: 
 spec fn is_slid_into_view(request: Request, side: Side, rect: Rect) -> Bool {
   visible = geometry.visible_area(request.clips) else return false
   size = Extent { width: width_of(rect), height: height_of(rect) }
-  placed_at(request, Candidate { side, room: visible, size }) == rect
+  placed_at(request, Offer { side, bounds: visible, size }) == rect
 }
 
 proof fn slides_into_view(request: Request) {

@@ -60,22 +60,22 @@ proof fn best_slides_least(request: Request, side: Side, spot: Rect) {
   }
 
   if usual_of(request, side) is some(usual) {
-    slides_least(request, side, usual.size, usual.room, spot)
+    slides_least(request, side, usual.size, usual.bounds, spot)
   }
 
   if choice.forced_winner(request) is some(best) {
-    slides_least(request, side, best.size, best.room, spot)
+    slides_least(request, side, best.size, best.bounds, spot)
   }
 }
 
-proof fn slides_least(request: Request, side: Side, size: Extent, room: Rect, spot: Rect) {
-  require room.can_hold(size)
+proof fn slides_least(request: Request, side: Side, size: Extent, bounds: Rect, spot: Rect) {
+  require bounds.can_hold(size)
 
-  spec rect = layout.position(request, side, size, room)
+  spec rect = layout.position(request, side, size, bounds)
 
   claim if is_same_size(rect, spot)
-      and start_of(room, side) <= start_of(spot, side)
-      and end_of(spot, side) <= end_of(room, side) {
+      and start_of(bounds, side) <= start_of(spot, side)
+      and end_of(spot, side) <= end_of(bounds, side) {
     slide(request, side, rect).abs() <= slide(request, side, spot).abs()
   }
 }

@@ -174,8 +174,8 @@ fn rank(request: Request, side: Side, size: Extent) -> (Bool, Int, Bool, Bool, I
 }
 
 fn expected_winner(request: Request) -> (Side, Extent)? {
-  options = Side.all.filter_map(side => (side, try clear_size(request, side)))
-  try options.min_by(((side, size)) => rank(request, side, size))
+  offers = Side.all.filter_map(side => (side, try clear_size(request, side)))
+  try offers.min_by(((side, size)) => rank(request, side, size))
 }
 
 // The same, for a panel that may cover its anchor because no side has room.

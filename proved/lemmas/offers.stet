@@ -2,11 +2,11 @@
 
 part of proved
 
-fn offer_of(request: Request, side: Side) -> Candidate? {
+fn offer_of(request: Request, side: Side) -> Offer? {
   choice.offers(request, geometry.visible_area(request.clips))[Int(side)]
 }
 
-fn winner_of(request: Request) -> Candidate? {
+fn winner_of(request: Request) -> Offer? {
   visible = geometry.visible_area(request.clips)
   choice.winner(request, visible, choice.offers(request, visible))
 }
@@ -21,9 +21,9 @@ proof fn offers_the_usual_if_unhindered(request: Request, side: Side) {
   if usual_rect(request, side) is some(usual) { means_the_same_by_clear(request, usual) }
 }
 
-proof fn means_the_same_by_option(request: Request, side: Side, spot: Rect) {
+proof fn means_the_same_by_clear_rect(request: Request, side: Side, spot: Rect) {
   claim is_clear_rect(request, side, spot)
-    == (usual_of(request, side) is some(usual) and avoiding.is_option(request, usual, spot))
+    == (usual_of(request, side) is some(usual) and avoiding.is_clear_rect(request, usual, spot))
 
   means_the_same_by_clear(request, spot)
 }
@@ -34,7 +34,7 @@ proof fn offers_a_clear_rect(request: Request, side: Side) {
   }
 
   if placed_at(request, offer_of(request, side)) is some(rect) {
-    means_the_same_by_option(request, side, rect)
+    means_the_same_by_clear_rect(request, side, rect)
   }
 }
 
@@ -44,11 +44,11 @@ proof fn offers_the_best_clear_rect(request: Request, side: Side, spot: Rect) {
   claim placed_at(request, offer_of(request, side)) is some(rect)
     and is_as_good(request, side, rect, spot)
 
-  means_the_same_by_option(request, side, spot)
+  means_the_same_by_clear_rect(request, side, spot)
   if offer_of(request, side) is some(offer) { means_the_same_by_good(request, offer, spot) }
 }
 
-proof fn means_the_same_by_good(request: Request, offer: Candidate, spot: Rect) {
+proof fn means_the_same_by_good(request: Request, offer: Offer, spot: Rect) {
   require avoiding.is_as_good(request, offer, spot)
 
   claim placed_at(request, offer) is some(rect) and is_as_good(request, offer.side, rect, spot)
