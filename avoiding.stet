@@ -26,15 +26,24 @@ pub fn covered(request: Request, rect: Rect) -> List<Int> {
   positions
 }
 
+// How far a panel may slide and shrink on one side.
+data Limits {
+  side: Side,
+  smallest: Extent,
+  largest: Extent,
+  // The length along which the panel would usually face its anchor. It's negative if it wouldn't.
+  facing: Int,
+}
+
 // Slides and shrinks a panel on its side until it's clear. Returns none if the side is blocked.
-pub fn keep_clear(request: Request, usual: Offer) -> Offer? {
+pub fn keep_clear(request: Request, usual: Offer, smallest: Extent) -> Offer? {
   proved require usual.bounds.can_hold(usual.size)
-  proved require usual.size.width <= request.size.width and usual.size.height <= request.size.height
-  proved require choice.is_large_enough(request, usual.size, usual.size.width)
+  proved require min(usual.size.width, 1) <= smallest.width <= usual.size.width
+  proved require min(usual.size.height, 1) <= smallest.height <= usual.size.height
   proved require near_edge(usual.bounds, usual.side) >= near_limit(request, usual.side)
 
-  claim is_best(request, usual, result)
-  claim if result is some(best) { is_within(request, usual, best) }
+  claim is_best(request, usual, smallest, result)
+  claim if result is some(best) { is_within(usual, smallest, best) }
 
   if request.avoid.is_empty() { return usual }
 
@@ -42,39 +51,38 @@ pub fn keep_clear(request: Request, usual: Offer) -> Offer? {
   if covered(request, rect).is_empty() { return usual }
 
   facing = rect.along(usual.side).overlap(request.anchor.along(usual.side))
-  try best_of(request, clear_offers(request, usual, facing))
+  limits = Limits { side: usual.side, smallest, largest: usual.size, facing }
+  try best_of(request, clear_offers(request, limits, usual.bounds))
 }
 
 // Returns the best fit in each of the side's clear areas.
-fn clear_offers(request: Request, usual: Offer, facing: Int) -> List<Offer> {
-  proved require request.size.width > 0 and request.size.height > 0
-  proved require facing <= facing_of(request, usual.side, request.anchor)
-  proved require near_edge(usual.bounds, usual.side) >= near_limit(request, usual.side)
+fn clear_offers(request: Request, limits: Limits, room: Rect) -> List<Offer> {
+  proved require 0 < limits.smallest.width <= limits.largest.width
+  proved require 0 < limits.smallest.height <= limits.largest.height
+  proved require limits.facing <= facing_of(request, limits.side, request.anchor)
+  proved require near_edge(room, limits.side) >= near_limit(request, limits.side)
 
   claim every offer in result {
-    is_fit(request, usual.side, usual.bounds, usual.size, facing, offer)
-      and is_clear(request, rect_of(request, offer))
+    is_fit(request, limits, room, offer) and is_clear(request, rect_of(request, offer))
   }
 
   claim every spot: Rect {
-    if fits(request, usual.side, usual.bounds, usual.size, facing, spot)
-        and is_clear(request, spot) {
+    if fits(request, limits, room, spot) and is_clear(request, spot) {
       any offer in result { is_as_good(request, offer, spot) }
     }
   }
 
-  Offer { side, bounds, size } = usual
-  areas = clear_areas(bounds, side, request.avoid.filter(region => counts(request, region)))
-  offers = areas.filter_map(area => fit(request, side, area, size, facing))
+  areas = clear_areas(room, limits.side, request.avoid.filter(region => counts(request, region)))
+  offers = areas.filter_map(area => fit(request, limits, area))
 
   prove every spot: Rect {
-    if fits(request, side, bounds, size, facing, spot) and is_clear(request, spot) {
+    if fits(request, limits, room, spot) and is_clear(request, spot) {
       any offer in offers { is_as_good(request, offer, spot) }
     }
   } by {
-    prove if fits(request, side, bounds, size, facing, spot) { spot.covers(spot) }
+    prove if fits(request, limits, room, spot) { spot.covers(spot) }
     if areas.first_where(area => area.holds(spot)) is some(area) {
-      prove fits(request, side, area, size, facing, spot)
+      prove fits(request, limits, area, spot)
     }
   }
 
@@ -179,21 +187,24 @@ fn near_edge(rect: Rect, side: Side) -> Int {
   }
 }
 
-// Fits as much of `most` into the area as it can hold. `facing` is the length along which the panel
-// would usually face its anchor, and is negative if it wouldn't face it at all.
-fn fit(request: Request, side: Side, area: Rect, most: Extent, facing: Int) -> Offer? {
-  proved require facing <= facing_of(request, side, request.anchor)
-  proved require near_edge(area, side) >= near_limit(request, side)
+// Fits as much of the panel into the area as it can hold.
+fn fit(request: Request, limits: Limits, area: Rect) -> Offer? {
+  proved require limits.facing <= facing_of(request, limits.side, request.anchor)
+  proved require near_edge(area, limits.side) >= near_limit(request, limits.side)
+  proved require limits.smallest.width <= limits.largest.width
+  proved require limits.smallest.height <= limits.largest.height
 
-  claim if result is some(offer) { is_fit(request, side, area, most, facing, offer) }
+  claim if result is some(offer) { is_fit(request, limits, area, offer) }
   claim every spot: Rect {
-    if fits(request, side, area, most, facing, spot) {
+    if fits(request, limits, area, spot) {
       result is some(offer) and is_as_good(request, offer, spot)
     }
   }
 
-  size = area.limit(most)
-  if not choice.is_large_enough(request, size, most.width) { return none }
+  Limits { side, smallest, largest, facing } = limits
+  if not area.can_hold(smallest) { return none }
+
+  size = area.limit(largest)
   if facing < 0 { return Offer { side, bounds: area, size } }
 
   // This is how far the panel may stick out past either end of the anchor.
@@ -250,63 +261,49 @@ spec fn facing_of(request: Request, side: Side, rect: Rect) -> Int {
 }
 
 // Whether `spot` is one of the rectangles that `fit` chooses from.
-spec fn fits(
-  request: Request,
-  side: Side,
-  area: Rect,
-  most: Extent,
-  facing: Int,
-  spot: Rect,
-) -> Bool {
-  least = request.min_size else Extent { width: most.width, height: 1 }
+spec fn fits(request: Request, limits: Limits, area: Rect, spot: Rect) -> Bool {
+  Limits { side, smallest, largest, facing } = limits
   reaches(area, side, spot)
-    and min(max(least.width, 1), request.size.width) <= spot.width() <= most.width
-    and min(max(least.height, 1), request.size.height) <= spot.height() <= most.height
+    and smallest.width <= spot.width() <= largest.width
+    and smallest.height <= spot.height() <= largest.height
     and (facing < 0 or 2 * facing_of(request, side, spot) >= facing)
 }
 
-spec fn is_fit(
-  request: Request,
-  side: Side,
-  area: Rect,
-  most: Extent,
-  facing: Int,
-  offer: Offer,
-) -> Bool {
-  offer.side == side
+spec fn is_fit(request: Request, limits: Limits, area: Rect, offer: Offer) -> Bool {
+  offer.side == limits.side
     and offer.bounds.can_hold(offer.size)
-    and reaches(area, side, offer.bounds)
-    and fits(request, side, area, most, facing, rect_of(request, offer))
+    and reaches(area, limits.side, offer.bounds)
+    and fits(request, limits, area, rect_of(request, offer))
 }
 
 // Whether the panel may slide and shrink from its usual place to `spot`, and would be clear there.
-pub spec fn is_clear_rect(request: Request, usual: Offer, spot: Rect) -> Bool {
+pub spec fn is_clear_rect(request: Request, usual: Offer, smallest: Extent, spot: Rect) -> Bool {
   require usual.bounds.can_hold(usual.size)
 
   facing = facing_of(request, usual.side, rect_of(request, usual))
-  fits(request, usual.side, usual.bounds, usual.size, facing, spot) and is_clear(request, spot)
+  limits = Limits { side: usual.side, smallest, largest: usual.size, facing }
+  fits(request, limits, usual.bounds, spot) and is_clear(request, spot)
 }
 
 // Whether `offer` keeps to the room and the size that the panel would usually have.
-pub spec fn is_within(request: Request, usual: Offer, offer: Offer) -> Bool {
+pub spec fn is_within(usual: Offer, smallest: Extent, offer: Offer) -> Bool {
   offer.side == usual.side
     and reaches(usual.bounds, usual.side, offer.bounds)
     and offer.bounds.can_hold(offer.size)
-    and offer.size.width <= usual.size.width
-    and offer.size.height <= usual.size.height
-    and choice.is_large_enough(request, offer.size, usual.size.width)
+    and smallest.width <= offer.size.width <= usual.size.width
+    and smallest.height <= offer.size.height <= usual.size.height
 }
 
 // Whether `offer` gives the best clear rectangle, or is none if there isn't one.
-pub spec fn is_best(request: Request, usual: Offer, offer: Offer?) -> Bool {
+pub spec fn is_best(request: Request, usual: Offer, smallest: Extent, offer: Offer?) -> Bool {
   opaque
   if not usual.bounds.can_hold(usual.size) { return false }
   if is_clear(request, rect_of(request, usual)) and offer != usual { return false }
-  best = offer else return every spot: Rect { not is_clear_rect(request, usual, spot) }
-  is_within(request, usual, best)
-    and is_clear_rect(request, usual, rect_of(request, best))
+  best = offer else return every spot: Rect { not is_clear_rect(request, usual, smallest, spot) }
+  is_within(usual, smallest, best)
+    and is_clear_rect(request, usual, smallest, rect_of(request, best))
     and every spot: Rect {
-      if is_clear_rect(request, usual, spot) { is_as_good(request, best, spot) }
+      if is_clear_rect(request, usual, smallest, spot) { is_as_good(request, best, spot) }
     }
 }
 

@@ -1,7 +1,7 @@
 // Decides which side of the anchor a panel goes on, and says why the others lost.
 
 import ./avoiding
-import ./geometry { Extent, Length, Rect, Side }
+import ./geometry { Extent, Rect, Side }
 import ./layout
 import ./popover { Reason, Rejection, Request }
 
@@ -20,9 +20,10 @@ pub type Offers = [Offer?; 4]
 
 pub fn offers(request: Request, visible: Rect?) -> Offers {
   claim every side: Side {
-    if usual_offer(request, visible, side) is some(usual) {
-      avoiding.is_best(request, usual, result[Int(side)])
-        and if result[Int(side)] is some(offer) { avoiding.is_within(request, usual, offer) }
+    if visible is some(area) and usual_offer(request, visible, side) is some(usual) {
+      smallest = smallest_size(request, area)
+      avoiding.is_best(request, usual, smallest, result[Int(side)])
+        and if result[Int(side)] is some(offer) { avoiding.is_within(usual, smallest, offer) }
     } else {
       result[Int(side)] is none
     }
@@ -83,7 +84,9 @@ pub fn parent_direction(request: Request) -> Side? {
 // the anchor by giving up its gap comes first, then its previous side, and then the roomiest.
 pub fn forced_winner(request: Request) -> Offer? {
   visible = try geometry.visible_area(request.clips)
-  size = try size_in(request, visible, visible)
+  if not visible.can_hold(smallest_size(request, visible)) { return none }
+
+  size = visible.limit(request.size)
   permitted = Side.all.filter(side => request.sides.has(side))
   best = try permitted.max_by(
     side => (
@@ -98,34 +101,34 @@ pub fn forced_winner(request: Request) -> Offer? {
 }
 
 fn clear_offer(request: Request, visible: Rect?, side: Side) -> Offer? {
-  avoiding.keep_clear(request, try usual_offer(request, visible, side))
+  usual = try usual_offer(request, visible, side)
+  avoiding.keep_clear(request, usual, smallest_size(request, try visible))
 }
 
 // What the side would offer if there were nothing to avoid.
 pub fn usual_offer(request: Request, visible: Rect?, side: Side) -> Offer? {
   if not request.sides.has(side) { return none }
   room = try room_on(request, visible, side)
-  Offer { side, bounds: room, size: try size_in(request, try visible, room) }
+  if not room.can_hold(smallest_size(request, try visible)) { return none }
+  Offer { side, bounds: room, size: room.limit(request.size) }
 }
 
 fn room_on(request: Request, visible: Rect?, side: Side) -> Rect? {
   (try visible).beside(request.anchor, side, layout.distance(request))
 }
 
-// Returns the size that the panel would have in this part of the visible area, or none if that's
-// too small for it.
-fn size_in(request: Request, visible: Rect, area: Rect) -> Extent? {
-  size = area.limit(request.size)
-  if is_large_enough(request, size, visible.limit(request.size).width) { size } else { none }
-}
+// Returns the smallest size that the panel may be shrunk to. It's never more than the size that was
+// asked for, so an area has room for the panel exactly if it can hold this.
+pub fn smallest_size(request: Request, visible: Rect) -> Extent {
+  // With no `min_size`, as for a submenu, the panel keeps all the width that the visible area
+  // allows.
+  least = request.min_size else Extent { width: visible.limit(request.size).width, height: 1 }
 
-// `full_width` is what the visible area leaves of the panel's width. With no `min_size`, it has to
-// keep all of that. A smallest length of 0 counts as 1, so that a panel never shrinks to nothing.
-pub fn is_large_enough(request: Request, size: Extent, full_width: Length) -> Bool {
-  least = request.min_size else Extent { width: full_width, height: 1 }
-  is_wide_enough = size.width >= min(max(least.width, 1), request.size.width)
-  is_tall_enough = size.height >= min(max(least.height, 1), request.size.height)
-  is_wide_enough and is_tall_enough
+  // A length of 0 counts as 1, so that a panel never shrinks to nothing.
+  Extent {
+    width: min(max(least.width, 1), request.size.width),
+    height: min(max(least.height, 1), request.size.height),
+  }
 }
 
 // Says why each side but the winner's lost.

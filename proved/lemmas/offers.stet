@@ -23,7 +23,9 @@ proof fn offers_the_usual_if_unhindered(request: Request, side: Side) {
 
 proof fn means_the_same_by_clear_rect(request: Request, side: Side, spot: Rect) {
   claim is_clear_rect(request, side, spot)
-    == (usual_of(request, side) is some(usual) and avoiding.is_clear_rect(request, usual, spot))
+    == (geometry.visible_area(request.clips) is some(visible)
+      and usual_of(request, side) is some(usual)
+      and avoiding.is_clear_rect(request, usual, choice.smallest_size(request, visible), spot))
 
   means_the_same_by_clear(request, spot)
 }
