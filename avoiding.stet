@@ -45,8 +45,6 @@ pub fn keep_clear(request: Request, usual: Offer, smallest: Extent) -> Offer? {
   claim is_best(request, usual, smallest, result)
   claim if result is some(best) { is_within(usual, smallest, best) }
 
-  if request.avoid.is_empty() { return usual }
-
   rect = layout.position(request, usual.side, usual.size, usual.bounds)
   if covered(request, rect).is_empty() { return usual }
 

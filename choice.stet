@@ -1,5 +1,6 @@
 // Decides which side of the anchor a panel goes on, and says why the others lost.
 
+import arrays
 import ./avoiding
 import ./geometry { Extent, Rect, Side }
 import ./layout
@@ -14,27 +15,48 @@ pub data Offer {
   size: Extent,
 }
 
-// What each side offers, clockwise from the top. Finding that among many regions is most of a
-// call's work, so it's only done once.
+// What each side offers, clockwise from the top.
 pub type Offers = [Offer?; 4]
 
-pub fn offers(request: Request, visible: Rect?) -> Offers {
+// What's known of the four sides before one is chosen. Finding it is most of a call's work, so
+// that's only done once.
+pub data Survey {
+  visible: Rect?,
+  // What they would offer if there were nothing to avoid.
+  usual: Offers,
+  // What they offer that's clear of the regions.
+  clear: Offers,
+}
+
+pub fn survey(request: Request) -> Survey {
+  claim result.visible == geometry.visible_area(request.clips)
   claim every side: Side {
-    if visible is some(area) and usual_offer(request, visible, side) is some(usual) {
-      smallest = smallest_size(request, area)
-      avoiding.is_best(request, usual, smallest, result[Int(side)])
-        and if result[Int(side)] is some(offer) { avoiding.is_within(usual, smallest, offer) }
+    result.usual[Int(side)] == usual_offer(request, result.visible, side)
+  }
+
+  claim every side: Side {
+    clear = result.clear[Int(side)]
+    if result.visible is some(visible) and usual_offer(request, visible, side) is some(usual) {
+      smallest = smallest_size(request, visible)
+      avoiding.is_best(request, usual, smallest, clear)
+        and if clear is some(offer) { avoiding.is_within(usual, smallest, offer) }
     } else {
-      result[Int(side)] is none
+      clear is none
     }
   }
 
-  [
-    clear_offer(request, visible, :top),
-    clear_offer(request, visible, :right),
-    clear_offer(request, visible, :bottom),
-    clear_offer(request, visible, :left),
+  visible = geometry.visible_area(request.clips)
+  usual = [
+    usual_offer(request, visible, :top),
+    usual_offer(request, visible, :right),
+    usual_offer(request, visible, :bottom),
+    usual_offer(request, visible, :left),
   ]
+
+  if request.avoid.is_empty() { return Survey { visible, usual, clear: usual } }
+
+  clear = arrays.map(usual, offer => clear_offer(request, visible, offer))
+  Survey { visible, usual, clear }
 }
 
 pub fn winner(request: Request, visible: Rect?, offered: Offers) -> Offer? {
@@ -80,32 +102,35 @@ pub fn parent_direction(request: Request) -> Side? {
   if side is :top | :bottom and first_choice is :left | :right { none } else { side }
 }
 
-// Gives the panel the whole visible area, for when no side has room. A side where it can stay off
-// the anchor by giving up its gap comes first, then its previous side, and then the roomiest.
-pub fn forced_winner(request: Request) -> Offer? {
-  visible = try geometry.visible_area(request.clips)
+// Gives the panel the whole visible area, for when no side has room.
+pub fn forced_winner(request: Request, visible: Rect) -> Offer? {
   if not visible.can_hold(smallest_size(request, visible)) { return none }
 
   size = visible.limit(request.size)
   permitted = Side.all.filter(side => request.sides.has(side))
-  best = try permitted.max_by(
-    side => (
-      visible.beside(request.anchor, side, distance: 0)?.can_hold(size) else false,
-      request.previous?.side == side,
-      room_on(request, visible, side)?.limit(size).area() else 0,
-      preference(request, side),
-    )
-  )
-
+  best = try permitted.max_by(side => forced_score(request, visible, size, side))
   Offer { side: best, bounds: visible, size }
 }
 
-fn clear_offer(request: Request, visible: Rect?, side: Side) -> Offer? {
-  usual = try usual_offer(request, visible, side)
-  avoiding.keep_clear(request, usual, smallest_size(request, try visible))
+// A forced panel of this size takes the side with the highest score. The parts are compared in
+// order.
+fn forced_score(
+  request: Request,
+  visible: Rect,
+  size: Extent,
+  side: Side,
+) -> (Bool, Bool, Int, Int) {
+  // It may still miss its anchor, by giving up its gap and arrow.
+  can_miss_anchor = visible.beside(request.anchor, side, distance: 0)?.can_hold(size) else false
+  is_previous = request.previous?.side == side
+  area_with_room = room_on(request, visible, side)?.limit(size).area() else 0
+  (can_miss_anchor, is_previous, area_with_room, preference(request, side))
 }
 
-// What the side would offer if there were nothing to avoid.
+fn clear_offer(request: Request, visible: Rect?, usual: Offer?) -> Offer? {
+  avoiding.keep_clear(request, try usual, smallest_size(request, try visible))
+}
+
 pub fn usual_offer(request: Request, visible: Rect?, side: Side) -> Offer? {
   if not request.sides.has(side) { return none }
   room = try room_on(request, visible, side)
@@ -132,33 +157,20 @@ pub fn smallest_size(request: Request, visible: Rect) -> Extent {
 }
 
 // Says why each side but the winner's lost.
-pub fn rejections(
-  request: Request,
-  visible: Rect?,
-  offered: Offers,
-  winner: Offer?,
-) -> List<Rejection> {
+pub fn rejections(request: Request, survey: Survey, winner: Offer?) -> List<Rejection> {
   Side.all.filter(side => winner?.side != side).map(side => Rejection {
     side,
-    reason: reason(request, visible, side, offered[Int(side)], winner),
-    room: room_on(request, visible, side),
+    reason: reason(request, survey, side, winner),
+    room: room_on(request, survey.visible, side),
   })
 }
 
-pub fn reason(
-  request: Request,
-  visible: Rect?,
-  side: Side,
-  offer: Offer?,
-  winner: Offer?,
-) -> Reason {
+pub fn reason(request: Request, survey: Survey, side: Side, winner: Offer?) -> Reason {
   if not request.sides.has(side) { return :not_permitted }
+  if survey.usual[Int(side)] is none { return :no_room }
 
-  // If there's no winner, that's because no side has an offer.
-  (some(loser), some(best)) = (offer, winner) else {
-    return if usual_offer(request, visible, side) is none { :no_room } else { :blocked }
-  }
-
+  // If there's no winner, that's because no side has a clear offer.
+  (some(loser), some(best)) = (survey.clear[Int(side)], winner) else return :blocked
   if is_smaller(loser.size, best.size) { return :less_room }
   if request.previous?.side == best.side { return :kept_previous }
   if parent_direction(request) == best.side { return :followed_parent }

@@ -53,12 +53,7 @@ pub fn shifted_start(request: Request, side: Side, length: Length) -> Int {
 // near to that as the corners allow.
 pub fn arrow(request: Request, side: Side, rect: Rect) -> Arrow? {
   // This keeps the tip within the range of a coordinate.
-  proved require match side {
-    :top => rect.bottom + distance(request) <= request.anchor.top
-    :right => rect.left - distance(request) >= request.anchor.right
-    :bottom => rect.top - distance(request) >= request.anchor.bottom
-    :left => rect.right + distance(request) <= request.anchor.left
-  }
+  proved require stands_off(request, side, rect)
 
   size = try request.arrow
   anchor = request.anchor.along(side)
@@ -83,4 +78,14 @@ pub fn arrow(request: Request, side: Side, rect: Rect) -> Arrow? {
 // Returns the closest that the middle of the arrow may come to either end of the panel's edge.
 fn arrow_inset(request: Request, size: ArrowSize) -> Int {
   request.corner_radius + size.width.ceil_div(2)
+}
+
+// Whether `rect` is on this side of the anchor, with space between them for the gap and the arrow.
+pub spec fn stands_off(request: Request, side: Side, rect: Rect) -> Bool {
+  match side {
+    :top => rect.bottom + distance(request) <= request.anchor.top
+    :right => rect.left - distance(request) >= request.anchor.right
+    :bottom => rect.top - distance(request) >= request.anchor.bottom
+    :left => rect.right + distance(request) <= request.anchor.left
+  }
 }

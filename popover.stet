@@ -5,7 +5,7 @@ pub module
 must not panic
 
 import ./avoiding
-import ./choice { Offer }
+import ./choice { Offer, Survey }
 import ./geometry
 import ./layout
 
@@ -164,24 +164,8 @@ export fn place(request: Request) -> Placement fails NoRoom {
   claim never panics
   claim terminates
 
-  visible = geometry.visible_area(request.clips)
-  offers = choice.offers(request, visible)
-  winner = choice.winner(request, visible, offers)
-  rejections = choice.rejections(request, visible, offers, winner)
-  some(Offer { side, bounds, size }) = winner else fail NoRoom { rejections }
-
-  rect = layout.position(request, side, size, bounds)
-  arrow = layout.arrow(request, side, rect)
-  covered = avoiding.covered(request, rect)
-  Placement {
-    rect,
-    side,
-    is_shrunk: size != request.size,
-    is_forced: false,
-    arrow,
-    rejections,
-    covered,
-  }
+  survey = choice.survey(request)
+  take_best_offer(request, survey) else fail no_room(request, survey)
 }
 
 // Does the same as `place`, except that when no side has room, it lets the panel cover the regions
@@ -191,22 +175,48 @@ export fn place_or_cover(request: Request) -> Placement fails NoRoom {
   claim never panics
   claim terminates
 
-  place(request) catch no_room {
-    if no_room.rejections.any(each => each.reason == :blocked) {
-      usual = place(Request { ..request, avoid: [] })
-      return Placement { ..usual, covered: avoiding.covered(request, usual.rect) }
-    }
+  survey = choice.survey(request)
+  take_best_offer(request, survey)
+    else give_up_regions(request, survey)
+    else force(request, survey)
+    else fail no_room(request, survey)
+}
 
-    some(Offer { side, bounds, size }) = choice.forced_winner(request) else fail no_room
-    rect = layout.position(request, side, size, bounds)
-    Placement {
-      rect,
-      side,
-      is_shrunk: size != request.size,
-      is_forced: true,
-      arrow: none,
-      rejections: no_room.rejections.filter(each => each.side != side),
-      covered: avoiding.covered(request, rect),
-    }
+// Returns none if no side has a clear offer.
+fn take_best_offer(request: Request, survey: Survey) -> Placement? {
+  best = try choice.winner(request, survey.visible, survey.clear)
+  placement_from(request, survey, best, is_forced: false)
+}
+
+// Places the panel as if there were nothing to avoid. Returns none if no side has room even then.
+fn give_up_regions(request: Request, survey: Survey) -> Placement? {
+  take_best_offer(request, Survey { ..survey, clear: survey.usual })
+}
+
+// Lets the panel slide toward or over its anchor. Returns none if the visible area can't hold it at
+// its smallest, or no side is permitted.
+fn force(request: Request, survey: Survey) -> Placement? {
+  best = try choice.forced_winner(request, try survey.visible)
+  placement_from(request, survey, best, is_forced: true)
+}
+
+fn no_room(request: Request, survey: Survey) -> NoRoom {
+  NoRoom { rejections: choice.rejections(request, survey, winner: none) }
+}
+
+fn placement_from(request: Request, survey: Survey, offer: Offer, is_forced: Bool) -> Placement {
+  proved require offer.bounds.can_hold(offer.size)
+  proved require is_forced or layout.stands_off(request, offer.side, offer.bounds)
+
+  Offer { side, bounds, size } = offer
+  rect = layout.position(request, side, size, bounds)
+  Placement {
+    rect,
+    side,
+    is_shrunk: size != request.size,
+    is_forced,
+    arrow: if is_forced { none } else { layout.arrow(request, side, rect) },
+    rejections: choice.rejections(request, survey, offer),
+    covered: avoiding.covered(request, rect),
   }
 }

@@ -12,7 +12,7 @@ part proved/lemmas/offers, proved/lemmas/fallbacks, proved/lemmas/sizes
 part proved/lemmas/equivalent_requests
 
 import ./avoiding
-import ./choice { Offer }
+import ./choice { Offer, Survey }
 import ./geometry { Extent, Rect, Side }
 import ./layout
 import ./popover { Arrow, NoRoom, Placement, Reason, Rejection, Request, place, place_or_cover }

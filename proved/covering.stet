@@ -24,7 +24,7 @@ proof fn is_forced_only_without_room(request: Request) {
     usual_of(request, placement.side) is none
   }
 
-  claim if choice.forced_winner(request) is some(best)
+  claim if forced_winner_of(request) is some(best)
       and usual_of(request, best.side) is none
       and placed_at(request, best) is some(rect) {
     not is_free(request, best.side, rect)
@@ -96,7 +96,7 @@ pub proof fn is_forced_from_the_roomiest_side(
       or (lead == 0 and comes_before(request, side, other))
   }
 
-  if choice.forced_winner(request) is some(best) and best.side == side {
+  if forced_winner_of(request) is some(best) and best.side == side {
     measures_true_room(request, best, side)
     measures_true_room(request, best, other)
     forced_winner_leads(request, best, other)
@@ -117,7 +117,7 @@ spec fn measured_room(request: Request, best: Offer, side: Side) -> Int {
 }
 
 proof fn measures_true_room(request: Request, best: Offer, side: Side) {
-  require choice.forced_winner(request) == best
+  require forced_winner_of(request) == best
 
   claim room_for(request, side) == measured_room(request, best, side)
 }
@@ -128,7 +128,7 @@ spec fn can_clear(request: Request, best: Offer, side: Side) -> Bool {
 }
 
 proof fn forced_winner_leads(request: Request, best: Offer, other: Side) {
-  require choice.forced_winner(request) == best and request.previous?.side != best.side
+  require forced_winner_of(request) == best and request.previous?.side != best.side
   require request.sides.has(other) and other != best.side
 
   spec lead = measured_room(request, best, best.side) - measured_room(request, best, other)

@@ -52,7 +52,7 @@ proof fn best_slides_least(request: Request, side: Side, spot: Rect) {
     is_nearest(request, side, rect, spot)
   }
 
-  claim if choice.forced_winner(request) is some(best)
+  claim if forced_winner_of(request) is some(best)
       and best.side == side
       and placed_at(request, best) is some(rect)
       and is_same_size(rect, spot) {
@@ -63,7 +63,7 @@ proof fn best_slides_least(request: Request, side: Side, spot: Rect) {
     slides_least(request, side, usual.size, usual.bounds, spot)
   }
 
-  if choice.forced_winner(request) is some(best) {
+  if forced_winner_of(request) is some(best) {
     slides_least(request, side, best.size, best.bounds, spot)
   }
 }

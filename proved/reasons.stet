@@ -88,8 +88,7 @@ proof fn is_judged_by_its_offer(request: Request, loser: Rejection) {
       and best.side == placement.side
       and width_of(placement.rect) == best.size.width
       and height_of(placement.rect) == best.size.height
-      and loser.reason
-        == choice.reason(request, visible, loser.side, offer_of(request, loser.side), best)
+      and loser.reason == choice.reason(request, choice.survey(request), loser.side, best)
       and loser.room == visible?.beside(request.anchor, loser.side, layout.distance(request))
   }
 }

@@ -37,7 +37,7 @@ proof fn equivalents_get_the_same_fallback(a: Request, b: Request) {
     answer_from_cover(a) == answer_from_cover(b)
   }
 
-  prove choice.forced_winner(a) == choice.forced_winner(b)
+  prove forced_winner_of(a) == forced_winner_of(b)
 }
 
 proof fn equivalents_get_the_same_from_place(a: Request, b: Request) {
@@ -50,34 +50,27 @@ proof fn equivalents_get_the_same_from_place(a: Request, b: Request) {
   equivalents_get_the_same_rect(a, b, :bottom)
   equivalents_get_the_same_rect(a, b, :left)
 
-  visible = geometry.visible_area(a.clips)
-  if choice.offers(a, visible) returns to_a and choice.offers(b, visible) returns to_b {
-    equivalents_get_the_same_side(a, b, visible, to_a, to_b)
+  if choice.survey(a) returns for_a and choice.survey(b) returns for_b {
+    equivalents_get_the_same_side(a, b, for_a, for_b)
   }
 
   places_the_best_offer(a)
   places_the_best_offer(b)
 }
 
-// `to_a` and `to_b` are the offers to each request.
-proof fn equivalents_get_the_same_side(
-  a: Request,
-  b: Request,
-  visible: Rect?,
-  to_a: choice.Offers,
-  to_b: choice.Offers,
-) {
-  require are_equivalent(a, b)
+proof fn equivalents_get_the_same_side(a: Request, b: Request, for_a: Survey, for_b: Survey) {
+  require are_equivalent(a, b) and for_a.visible == for_b.visible and for_a.usual == for_b.usual
   require every side: Side {
-    to_a[Int(side)]?.size == to_b[Int(side)]?.size
-      and if to_a[Int(side)] is some(offer) { offer.side == side and to_b[Int(side)]?.side == side }
+    (to_a, to_b) = (for_a.clear[Int(side)], for_b.clear[Int(side)])
+    to_a?.size == to_b?.size
+      and if to_a is some(offer) { offer.side == side and to_b?.side == side }
   }
 
-  spec first = choice.winner(a, visible, to_a)
-  spec second = choice.winner(b, visible, to_b)
+  spec first = choice.winner(a, for_a.visible, for_a.clear)
+  spec second = choice.winner(b, for_b.visible, for_b.clear)
 
   claim first?.side == second?.side and first?.size == second?.size
-  claim choice.rejections(a, visible, to_a, first) == choice.rejections(b, visible, to_b, second)
+  claim choice.rejections(a, for_a, first) == choice.rejections(b, for_b, second)
 }
 
 // A side offers each of them the best of the same clear rectangles.

@@ -2,13 +2,17 @@
 
 part of proved
 
+fn forced_winner_of(request: Request) -> Offer? {
+  choice.forced_winner(request, try geometry.visible_area(request.clips))
+}
+
 // Where `place_or_cover` puts a panel that `place` can't.
 proof fn falls_back(request: Request) {
   require not (place(request) returns _)
 
   claim if place_or_cover(request) returns placement {
     if placement.is_forced {
-      choice.forced_winner(request) is some(best)
+      forced_winner_of(request) is some(best)
         and best.side == placement.side
         and placed_at(request, best) == placement.rect
     } else {
@@ -35,7 +39,7 @@ proof fn fails_alike_unless_blocked(request: Request) {
 }
 
 proof fn opens_if_it_can_be_forced(request: Request) {
-  require choice.forced_winner(request) is not none
+  require forced_winner_of(request) is not none
 
   claim answer_from_cover(request) is :placed(_)
 }

@@ -2,13 +2,11 @@
 
 part of proved
 
-fn offer_of(request: Request, side: Side) -> Offer? {
-  choice.offers(request, geometry.visible_area(request.clips))[Int(side)]
-}
+fn offer_of(request: Request, side: Side) -> Offer? { choice.survey(request).clear[Int(side)] }
 
 fn winner_of(request: Request) -> Offer? {
-  visible = geometry.visible_area(request.clips)
-  choice.winner(request, visible, choice.offers(request, visible))
+  survey = choice.survey(request)
+  choice.winner(request, survey.visible, survey.clear)
 }
 
 proof fn means_the_same_by_clear(request: Request, rect: Rect) {
@@ -67,8 +65,7 @@ proof fn offers_the_same(a: Request, b: Request, side: Side) {
 proof fn offers_the_same_everywhere(a: Request, b: Request) {
   require b == Request { ..a, previous: b.previous, parent: b.parent }
 
-  claim choice.offers(a, geometry.visible_area(a.clips))
-    == choice.offers(b, geometry.visible_area(b.clips))
+  claim choice.survey(a) == choice.survey(b)
 }
 
 proof fn places_the_best_offer(request: Request) {
