@@ -39,7 +39,7 @@ pub fn survey(request: Request) -> Survey {
     if result.visible is some(visible) and usual_offer(request, visible, side) is some(usual) {
       smallest = smallest_size(request, visible)
       avoiding.is_best(request, usual, smallest, clear)
-        and if clear is some(offer) { avoiding.is_within(usual, smallest, offer) }
+        and if clear is some(offer) { avoiding.is_no_more_than(usual, smallest, offer) }
     } else {
       clear is none
     }
