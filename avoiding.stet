@@ -35,7 +35,7 @@ pub fn keep_clear(request: Request, usual: Offer, smallest: Extent) -> Offer? {
 
   Offer { side, bounds, size } = usual
   rect = layout.position(request, side, size, bounds)
-  if covered(request, rect).is_empty() { return usual }
+  if not request.avoid.any(region => hides(request, rect, region)) { return usual }
 
   facing = rect.along(side).overlap(request.anchor.along(side))
   search(request, Limits { side, smallest, largest: size, facing }, bounds)
@@ -54,6 +54,8 @@ fn search(request: Request, limits: Limits, room: Rect) -> Offer? {
   areas = clear_areas(room, limits.side, request.avoid.filter(region => counts(request, region)))
   offers = areas.filter_map(area => offer_in(request, limits, area))
 
+  prove every offer in offers { is_clear_offer(request, limits, room, offer) }
+
   // Each clear spot is inside one of the areas, whose offer is at least as good.
   prove every spot: Rect {
     if is_clear_spot(request, limits, room, spot) {
@@ -61,8 +63,10 @@ fn search(request: Request, limits: Limits, room: Rect) -> Offer? {
     }
   } by {
     prove if is_clear_spot(request, limits, room, spot) { has_area(spot) }
+    prove any area in areas { area.holds(spot) }
     if areas.first_where(area => area.holds(spot)) is some(area) {
       prove is_allowed_spot(request, limits, area, spot)
+      prove offer_in(request, limits, area) is some(offer) and offers.has(offer)
     }
   }
 
@@ -217,10 +221,14 @@ pub fn covered(request: Request, rect: Rect) -> List<Int> {
 
   var positions = List<Int>()
   for at, region in request.avoid {
-    if rect.covers(region) and counts(request, region) { positions.push(at) }
+    if hides(request, rect, region) { positions.push(at) }
   }
 
   positions
+}
+
+fn hides(request: Request, rect: Rect, region: Rect) -> Bool {
+  rect.covers(region) and counts(request, region)
 }
 
 // A region that holds the anchor is the toolbar or the menu that the panel opens from.

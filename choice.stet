@@ -1,6 +1,5 @@
 // Decides which side of the anchor a panel goes on, and says why the others lost.
 
-import arrays
 import ./avoiding
 import ./geometry { Extent, Rect, Side }
 import ./layout
@@ -28,7 +27,19 @@ pub data Survey {
   clear: Offers,
 }
 
+// Whether each offer is listed under its own side, fits its bounds, and stands off from the anchor.
+pub spec fn are_usable(request: Request, offers: Offers) -> Bool {
+  every side: Side {
+    if offers[Int(side)] is some(offer) {
+      offer.side == side
+        and offer.bounds.can_hold(offer.size)
+        and layout.stands_off(request, side, offer.bounds)
+    }
+  }
+}
+
 pub fn survey(request: Request) -> Survey {
+  claim are_usable(request, result.usual) and are_usable(request, result.clear)
   claim result.visible == geometry.visible_area(request.clips)
   claim every side: Side {
     result.usual[Int(side)] == usual_offer(request, result.visible, side)
@@ -55,7 +66,13 @@ pub fn survey(request: Request) -> Survey {
 
   if request.avoid.is_empty() { return Survey { visible, usual, clear: usual } }
 
-  clear = arrays.map(usual, offer => clear_offer(request, visible, offer))
+  clear = [
+    clear_offer(request, visible, usual[0]),
+    clear_offer(request, visible, usual[1]),
+    clear_offer(request, visible, usual[2]),
+    clear_offer(request, visible, usual[3]),
+  ]
+
   Survey { visible, usual, clear }
 }
 
@@ -128,6 +145,8 @@ fn forced_score(
 }
 
 fn clear_offer(request: Request, visible: Rect?, usual: Offer?) -> Offer? {
+  proved require if usual is some(offer) { usual_offer(request, visible, offer.side) == offer }
+
   avoiding.keep_clear(request, try usual, smallest_size(request, try visible))
 }
 

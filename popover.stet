@@ -184,12 +184,16 @@ export fn place_or_cover(request: Request) -> Placement fails NoRoom {
 
 // Returns none if no side has a clear offer.
 fn take_best_offer(request: Request, survey: Survey) -> Placement? {
+  proved require choice.are_usable(request, survey.clear)
+
   best = try choice.winner(request, survey.visible, survey.clear)
   placement_from(request, survey, best, is_forced: false)
 }
 
 // Places the panel as if there were nothing to avoid. Returns none if no side has room even then.
 fn give_up_regions(request: Request, survey: Survey) -> Placement? {
+  proved require choice.are_usable(request, survey.usual)
+
   take_best_offer(request, Survey { ..survey, clear: survey.usual })
 }
 

@@ -17,6 +17,23 @@ pub proof fn covers_as_a_last_resort(request: Request) {
   }
 
   is_forced_only_without_room(request)
+  if place(request) returns _ {
+    is_visible_and_clear_of_its_anchor(request)
+    has_an_allowed_size(request)
+  } else {
+    falls_back(request)
+    if place_or_cover(request) returns placement { fallbacks_are_allowed(request, placement.side) }
+  }
+}
+
+proof fn fallbacks_are_allowed(request: Request, side: Side) {
+  claim if usual_rect(request, side) is some(rect) {
+    is_free(request, side, rect) and is_allowed_size(request, rect)
+  }
+
+  claim if placed_at(request, forced_winner_of(request)) is some(rect) {
+    is_visible(request, rect) and is_allowed_size(request, rect)
+  }
 }
 
 proof fn is_forced_only_without_room(request: Request) {
@@ -53,6 +70,16 @@ pub proof fn stays_off_its_anchor_if_it_can(request: Request, side: Side, spot: 
   is_shown_if_it_can_be(request, spot)
   covers_as_a_last_resort(request)
   if not (place(request) returns _) { falls_back(request) }
+  forced_winner_misses_its_anchor(request, side, spot)
+}
+
+proof fn forced_winner_misses_its_anchor(request: Request, side: Side, spot: Rect) {
+  require request.sides.has(side) and clearance(request, side, spot) >= 0
+  require is_visible(request, spot) and is_full_size(request, spot)
+
+  claim if forced_winner_of(request) is some(best) and placed_at(request, best) is some(rect) {
+    clearance(request, best.side, rect) >= 0
+  }
 }
 
 pub proof fn is_forced_at_full_size_with_no_arrow(request: Request) {

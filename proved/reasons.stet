@@ -14,6 +14,16 @@ fn rejections_from_cover(request: Request) -> List<Rejection> {
 pub proof fn explains_each_other_side(request: Request, side: Side) {
   claim rejections_from_place(request).count(each => each.side == side)
     == if place(request) returns placement and placement.side == side { 0 } else { 1 }
+
+  lists_each_loser_once(request, side)
+}
+
+proof fn lists_each_loser_once(request: Request, side: Side) {
+  claim if choice.survey(request) returns survey {
+    winner = winner_of(request)
+    choice.rejections(request, survey, winner).count(each => each.side == side)
+      == if winner?.side == side { 0 } else { 1 }
+  }
 }
 
 // So all that's claimed here of `place` holds for `place_or_cover` too. If `place` fails, those are
@@ -77,7 +87,20 @@ pub proof fn gives_the_first_reason_that_applies(request: Request, loser: Reject
   }
 
   is_judged_by_its_offer(request, loser)
-  if request.sides.has(loser.side) { gets_its_offer_alone(request, loser.side) }
+  if request.sides.has(loser.side) {
+    gets_its_offer_alone(request, loser.side)
+    has_room_if_its_largest_is_allowed(request, loser.side)
+  }
+}
+
+proof fn has_room_if_its_largest_is_allowed(request: Request, side: Side) {
+  require request.sides.has(side)
+
+  spec visible = geometry.visible_area(request.clips)
+
+  claim (usual_of(request, side) is not none)
+    == (visible?.beside(request.anchor, side, layout.distance(request)) is some(room)
+      and is_allowed_size(request, largest_in(request, room)))
 }
 
 proof fn is_judged_by_its_offer(request: Request, loser: Rejection) {

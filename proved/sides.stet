@@ -17,7 +17,18 @@ pub proof fn follows_its_parent(request: Request, side: Side, spot: Rect) {
 
   claim place(request).side == side or place(request).side == request.previous?.side
 
-  offers_no_less(request, side, spot)
+  compares_true_areas(request, side, spot)
+  places_the_best_offer(request)
+  parent_wins_at_full_size(request, side)
+}
+
+proof fn parent_wins_at_full_size(request: Request, side: Side) {
+  require is_led_to(request, side)
+
+  claim if offer_of(request, side) is some(offer)
+      and geometry.visible_area(request.clips)?.limit(request.size) == offer.size {
+    winner_of(request) is some(best) and (best.side == side or best.side == request.previous?.side)
+  }
 }
 
 // A dropdown makes no difference to a submenu that would rather open sideways.

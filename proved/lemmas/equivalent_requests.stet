@@ -38,6 +38,9 @@ proof fn equivalents_get_the_same_fallback(a: Request, b: Request) {
   }
 
   prove forced_winner_of(a) == forced_winner_of(b)
+
+  falls_back_in_order(a)
+  falls_back_in_order(b)
 }
 
 proof fn equivalents_get_the_same_from_place(a: Request, b: Request) {

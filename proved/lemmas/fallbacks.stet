@@ -26,6 +26,37 @@ proof fn falls_back(request: Request) {
   }
 }
 
+// The whole answer of `place_or_cover`, in terms of what `place` gives with and without the
+// regions.
+proof fn falls_back_in_order(request: Request) {
+  claim if answer_from_place(request) is :placed(clear) {
+    answer_from_cover(request) == :placed(clear)
+  }
+
+  claim if answer_from_place(request) is :failed(_)
+      and answer_from_place(without_regions(request)) is :placed(usual) {
+    answer_from_cover(request)
+      == :placed(Placement { ..usual, covered: avoiding.covered(request, usual.rect) })
+  }
+
+  claim if answer_from_place(request) is :failed(no_room)
+      and answer_from_place(without_regions(request)) is :failed(_) {
+    if forced_winner_of(request) is some(best) and placed_at(request, best) is some(rect) {
+      answer_from_cover(request) == :placed(Placement {
+        rect,
+        side: best.side,
+        is_shrunk: best.size != request.size,
+        is_forced: true,
+        arrow: none,
+        rejections: no_room.rejections.filter(each => each.side != best.side),
+        covered: avoiding.covered(request, rect),
+      })
+    } else {
+      answer_from_cover(request) == :failed(no_room)
+    }
+  }
+}
+
 proof fn fails_alike_unless_blocked(request: Request) {
   claim if answer_from_place(request) is :failed(no_room) {
     if no_room.rejections.any(each => each.reason == :blocked) {
