@@ -62,8 +62,8 @@ fn search(request: Request, limits: Limits, room: Rect) -> Offer? {
       any offer in offers { is_as_good(request, offer, spot) }
     }
   } by {
+    // Only spots with some area are sure to be inside one, and the limits allow no others.
     prove if is_clear_spot(request, limits, room, spot) { has_area(spot) }
-    prove any area in areas { area.holds(spot) }
     if areas.first_where(area => area.holds(spot)) is some(area) {
       prove is_allowed_spot(request, limits, area, spot)
       prove offer_in(request, limits, area) is some(offer) and offers.has(offer)

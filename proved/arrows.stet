@@ -43,6 +43,12 @@ proof fn usual_has_an_arrow_if_it_can(request: Request, side: Side, spot: Rect, 
   require is_good_aim(request, side, spot, aim)
 
   claim usual_rect(request, side) is some(usual) and layout.arrow(request, side, usual) is not none
+
+  // Taking each side and alignment in turn spares the prover a long search.
+  prove usual_rect(request, side) is some(usual)
+      and layout.arrow(request, side, usual) is not none by {
+    cases side, request.align
+  }
 }
 
 // `aim` is any other point that the arrow could have aimed at.

@@ -69,7 +69,6 @@ pub proof fn stays_off_its_anchor_if_it_can(request: Request, side: Side, spot: 
 
   is_shown_if_it_can_be(request, spot)
   covers_as_a_last_resort(request)
-  if not (place(request) returns _) { falls_back(request) }
   forced_winner_misses_its_anchor(request, side, spot)
 }
 

@@ -74,8 +74,6 @@ pub proof fn holds_steady_as_it_is_forced(request: Request, moved: Request, dx: 
         and is_slid_into_view(moved, first.side, second.rect)
         and is_same_size(first.rect, second.rect) {
       follows(first.rect, second.rect, dx, dy)
-    } by {
-      cases first.side, request.align
     }
   }
 }
@@ -144,9 +142,7 @@ proof fn stays_on_with_no_clear_side(request: Request, previous: Placement) {
   }
 
   gives_up_the_regions_if_it_must(request)
-  gives_up_the_regions_if_it_must(again)
   returns_without_regions(without_regions(request))
-  returns_without_regions(without_regions(again))
   stays_on_without_regions(without_regions(request), previous)
 }
 

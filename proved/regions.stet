@@ -78,8 +78,6 @@ pub proof fn ignores_regions_that_it_would_miss(request: Request) {
 
   if place(without_regions(request)) returns usual {
     if hides_nothing(request, usual.rect) { is_placed_as_usual(request) }
-  } else {
-    regions_make_no_room(request)
   }
 
   if place_or_cover(without_regions(request)) returns usual {
@@ -127,9 +125,4 @@ pub proof fn regions_do_no_harm(request: Request) {
   }
 
   covers_as_a_last_resort(request)
-  if place(request) returns _ {
-    regions_make_no_room(request)
-  } else {
-    gives_up_the_regions_if_it_must(request)
-  }
 }

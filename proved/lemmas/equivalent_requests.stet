@@ -23,8 +23,6 @@ proof fn equivalents_get_the_same_answers(a: Request, b: Request) {
 
   equivalents_get_the_same_from_place(a, b)
   equivalents_get_the_same_from_place(without_regions(a), without_regions(b))
-  returns_without_regions(without_regions(a))
-  returns_without_regions(without_regions(b))
   equivalents_get_the_same_fallback(a, b)
 }
 

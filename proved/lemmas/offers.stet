@@ -152,11 +152,3 @@ proof fn is_unhindered_without_regions(request: Request, side: Side) {
   claim usual_rect(without_regions(request), side) == usual_rect(request, side)
   claim offer_of(without_regions(request), side) == usual_of(request, side)
 }
-
-proof fn regions_make_no_room(request: Request) {
-  claim if place(request) returns _ { place(without_regions(request)) returns _ }
-
-  places_the_best_offer(request)
-  returns_without_regions(without_regions(request))
-  if place(request) returns placement { is_unhindered_without_regions(request, placement.side) }
-}
