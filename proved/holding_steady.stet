@@ -34,9 +34,9 @@ pub proof fn moves_no_further_than_its_anchor(request: Request, moved: Request, 
 
   if place(request) returns first {
     if is_unhindered(request, first.side) and is_unhindered(moved, first.side) {
+      // The panel is at its usual rectangle before and after the move, so only those need
+      // comparing.
       stays_put_if_unhindered(request, first.side)
-
-      // The panel is at its usual rectangle after the move too, so only those need comparing.
       stays_put_if_unhindered(moved, first.side)
       usual_follows(request, moved, first.side, dx, dy)
     }
@@ -64,10 +64,9 @@ pub proof fn holds_steady_as_it_is_forced(request: Request, moved: Request, dx: 
     follows(first.rect, second.rect, dx, dy)
   }
 
-  // Forced or not, the panel is where it would slide to in the whole visible area.
+  // Forced or not, the panel is where it would slide to in the whole visible area. That's so before
+  // and after the move, so only those two rectangles need comparing.
   slides_into_view(request)
-
-  // So it is after the move, and only those two need comparing.
   slides_into_view(moved)
   if place_or_cover(request) returns first and place_or_cover(moved) returns second {
     prove if is_slid_into_view(request, first.side, first.rect)
@@ -106,13 +105,6 @@ pub proof fn stays_still_if_nothing_changes(request: Request) {
   if place_or_cover(request) returns first {
     again = Request { ..request, previous: first }
     stays_on(request, first)
-
-    // These settle the case in which `place` succeeds, which is otherwise slow to prove.
-    covers_as_a_last_resort(request)
-
-    // The same holds for the second call.
-    covers_as_a_last_resort(again)
-
     if not (place(request) returns _) and not (place(again) returns _) {
       stays_on_with_no_clear_side(request, first)
     }

@@ -4,7 +4,8 @@ part of proved
 
 spec fn without_shift(request: Request) -> Request { Request { ..request, shift: 0 } }
 
-// So with no shift, each claim that speaks of `slide` says what it did before there were shifts.
+// With no shift, the claims that speak of `slide` measure it from where the alignment puts the
+// panel.
 pub proof fn aims_for_its_alignment_with_no_shift(request: Request, side: Side, rect: Rect) {
   require request.shift == 0
 
