@@ -18,19 +18,16 @@ With regions to avoid, only a *clear rectangle* counts as room. That's one that 
 13. An anchor that has width and height is in view exactly when some of its area shows.
 
 ## Other rules
-- A panel whose anchor has left the visible area stays inside it, as near to its usual spot as it can. Its arrow may then stick out of that area, toward the anchor. If it doesn't face the anchor, it may slide the whole length of its side to be clear.
-- A panel that has shrunk to `min_size` jumps back to its full size when it's forced.
+- If the anchor has left the visible area, the panel's arrow may stick out of that area, toward it. A panel that doesn't face its anchor may slide the whole length of its side to be clear.
 - With no clips, everything is visible. A side that's listed twice counts where it first appears.
-- A shrunk panel with no width or height shows nothing on any side, so the sides tie. A tie goes to the previous side, then the parent's direction, and then the first in `sides`.
-- A submenu that its caller lets shrink, and that has to, follows its parent only in a tie. It turns around for a width of 151 over 150.
+- A shrunk panel with no width or height shows nothing on any side, so the sides tie.
 - A previous side, or a parent's, is ignored if it isn't permitted.
-- The arrow aims at the middle of the stretch where the panel and the anchor face each other, or as near as the corners allow. The anchor's very edge counts as the anchor.
-- A panel doesn't change sides to keep its arrow. If the arrow can't both point at the anchor and stay off the corners, it's left out.
+- An arrow may point at the anchor's very edge.
+- A panel doesn't change sides to keep its arrow.
 - The arrow's length is kept clear even when the arrow is left out, so that the panel doesn't jump.
 - A middle that falls between two coordinates is rounded toward the left or the top.
 - A rejection gives its side's room even if that side isn't permitted. The room may have no width or height.
 - A `min_size` that's larger than `size` doesn't make the panel grow.
 - Half of an odd facing length is rounded up, so a panel that would face 81 of its anchor has to face 41.
-- A panel with no width or height covers nothing.
 - A region that's listed twice is reported at both positions.
 - Clear rectangles are measured from where the shift stops for a panel of their own length. So for one that's too short to hold the arrow, that can be the anchor's corner.
