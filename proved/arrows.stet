@@ -44,10 +44,20 @@ proof fn usual_has_an_arrow_if_it_can(request: Request, side: Side, spot: Rect, 
 
   claim usual_rect(request, side) is some(usual) and layout.arrow(request, side, usual) is not none
 
-  // Taking each side and alignment in turn spares the prover a long search.
-  prove usual_rect(request, side) is some(usual)
-      and layout.arrow(request, side, usual) is not none by {
-    cases side, request.align
+  // The usual panel is at least as long as `spot`, and may slide wherever that is.
+  if usual_of(request, side) is some(usual) {
+    keeps_an_arrow_as_it_slides(request, usual, spot, aim)
+  }
+}
+
+proof fn keeps_an_arrow_as_it_slides(request: Request, offer: Offer, spot: Rect, aim: Int) {
+  require offer.bounds.can_hold(offer.size) and contains(offer.bounds, spot)
+  require width_of(spot) <= offer.size.width and height_of(spot) <= offer.size.height
+  require layout.stands_off(request, offer.side, offer.bounds)
+  require is_good_aim(request, offer.side, spot, aim)
+
+  claim layout.arrow(request, offer.side, avoiding.rect_of(request, offer)) is not none by {
+    cases offer.side, request.align
   }
 }
 
