@@ -121,6 +121,7 @@ fn cut_out(areas: [Rect], side: Side, region: Rect) -> List<Rect> {
   }
 
   var parts = List<Rect>()
+  parts.reserve(areas.size)
   for area in areas {
     if area.covers(region) {
       parts.append(parts_around(area, side, region))
