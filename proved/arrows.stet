@@ -56,9 +56,7 @@ proof fn keeps_an_arrow_as_it_slides(request: Request, offer: Offer, spot: Rect,
   require layout.stands_off(request, offer.side, offer.bounds)
   require is_good_aim(request, offer.side, spot, aim)
 
-  claim layout.arrow(request, offer.side, avoiding.rect_of(request, offer)) is not none by {
-    cases offer.side, request.align
-  }
+  claim layout.arrow(request, offer.side, avoiding.rect_of(request, offer)) is not none
 }
 
 // `aim` is any other point that the arrow could have aimed at.
